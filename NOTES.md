@@ -1,0 +1,20 @@
+# Notes
+
+## Open questions
+- **Which of ADWIN's two tests is meant?** The paper (Bifet and Gavaldà, 2007) has one from
+  Hoeffding's bound, which needs only the values' range, and a quicker one that approximates by
+  their variance. SPEC.md speaks of bounded values and a chosen confidence, so this is the first.
+  It's slow to notice a shift that's small beside the range.
+- **How much goes in a cut?** The paper drops one bucket and tests again. SPEC.md says that the
+  window "drops its older part", so a cut here drops all that's older than the boundary that failed.
+- **Who keeps the record of cuts?** The caller does: `add` returns each cut as it's made. A list
+  inside the window would grow without limit.
+
+## Rules that must always hold
+1. The window is an unbroken run of my newest values, and the latest is always in it.
+2. Its count and its sum are exactly those of the values in it.
+3. Nothing is dropped unless a boundary failed the test at my confidence, and I get a true record of
+   each cut.
+4. No failing boundary is overlooked: once a value has been added, every boundary passes.
+5. The number of buckets grows only with the logarithm of the window's length.
+6. A value outside my bounds is refused, and changes nothing.
