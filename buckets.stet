@@ -1,0 +1,88 @@
+// Summarizes the newest values of a stream in buckets.
+//
+// A bucket is stored as the marks at its two ends. So the count and the sum between any two marks
+// take one subtraction each, and removing a mark merges the buckets on either side of it.
+
+import ./runs { Run }
+
+// A place between two values, with the count and the sum of all the values that came before it.
+type Mark { position: Int, sum: i128 }
+
+// Bucket i lies between marks i and i + 1, and bucket 0 is the oldest. `stream` is every value that
+// was ever pushed, and takes no memory.
+pub type Buckets { marks: List<Mark>, pub readonly stream: ProofOnly<List<Int>> }
+  claim are_exact(@marks, @stream)
+
+pub fn Buckets.new() -> Buckets {
+  claim result.stream.size == 0 and result.size() == 0
+
+  Buckets { marks: [Mark { position: 0, sum: 0 }], stream: proof_only([]) }
+}
+
+// The number of buckets.
+pub fn Buckets.size(self) -> Int { @marks.size - 1 }
+
+// The position in the stream of the oldest value that's still held.
+pub fn Buckets.start(self) -> Int { @marks[0].position }
+
+// The number of values that are held.
+pub fn Buckets.count(self) -> Int {
+  claim @start() + result == @stream.size
+
+  @marks[@size()].position - @marks[0].position
+}
+
+pub fn Buckets.sum(self) -> i128 {
+  claim result == @stream[@start()..].sum()
+
+  @marks[@size()].sum - @marks[0].sum
+}
+
+// Returns the values on the older and the newer side of the boundary that follows the oldest
+// `boundary` buckets.
+pub fn Buckets.sides(self, boundary: Int) -> (Run, Run) {
+  require 0 < boundary < @size()
+
+  claim result.0.describes(@stream) and result.1.describes(@stream)
+  claim result.0.start == @start() and result.0.end() == result.1.start
+  claim result.1.end() == @stream.size
+
+  (between(@marks[0], @marks[boundary]), between(@marks[boundary], @marks[@size()]))
+}
+
+fn between(from: Mark, to: Mark) -> Run {
+  Run { start: from.position, count: to.position - from.position, sum: to.sum - from.sum }
+}
+
+// Adds a value in a bucket of its own.
+pub fn Buckets.push(edit self, value: Int) {
+  claim @stream == old @stream + [value]
+  claim @start() == (old self).start() and @size() >= 1
+
+  last = @marks[@size()]
+  @marks.push(Mark { position: last.position + 1, sum: last.sum + value })
+  @stream = proof_only(@stream + [value])
+}
+
+// Drops the older side of a boundary.
+pub fn Buckets.drop_before(edit self, boundary: Int) {
+  require 0 < boundary < @size()
+
+  claim @stream == old @stream
+  claim @start() == (old self).sides(boundary).1.start
+  claim @size() == (old self).size() - boundary
+
+  @marks.remove_range(0, boundary)
+}
+
+// The marks are in order, each has the right sum, and the last is at the end of the stream.
+spec fn are_exact(marks: [Mark], stream: [Int]) -> Bool {
+  marks.size >= 1
+    and marks[marks.size - 1].position == stream.size
+    and (every j in 0..marks.size {
+      every i in 0..j { marks[i].position < marks[j].position }
+    })
+    and every mark in marks {
+      0 <= mark.position <= stream.size and mark.sum == stream[..mark.position].sum()
+    }
+}
