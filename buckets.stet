@@ -1,9 +1,13 @@
-// Summarizes the newest values of a stream in buckets.
+// Summarizes the newest values of a stream in buckets that grow larger with age.
 //
 // A bucket is stored as the marks at its two ends. So the count and the sum between any two marks
 // take one subtraction each, and removing a mark merges the buckets on either side of it.
 
 import ./runs { Run }
+
+// Each bucket holds a power of two values, and at most this many buckets hold the same number. It's
+// the M of the ADWIN paper, with the value that its authors used.
+const max_per_width = 5
 
 // A place between two values, with the count and the sum of all the values that came before it.
 type Mark { position: Int, sum: i128 }
@@ -12,6 +16,8 @@ type Mark { position: Int, sum: i128 }
 // was ever pushed, and takes no memory.
 pub type Buckets { marks: List<Mark>, pub readonly stream: ProofOnly<List<Int>> }
   claim are_exact(@marks, @stream)
+  claim widen_with_age(@marks)
+  claim every bucket in 0..@marks.size - 1 { not is_crowded(@marks, bucket) }
 
 pub fn Buckets.new() -> Buckets {
   claim result.stream.size == 0 and result.size() == 0
@@ -21,6 +27,22 @@ pub fn Buckets.new() -> Buckets {
 
 // The number of buckets.
 pub fn Buckets.size(self) -> Int { @marks.size - 1 }
+
+// There are at most 5 buckets for each binary digit of the count.
+pub proof fn size_is_logarithmic(buckets: Buckets) {
+  claim if buckets.size() > 0 { 1 << ((buckets.size() - 1) / 5) <= buckets.count() }
+
+  if buckets.size() > 0 { widths_double(buckets, 0) }
+}
+
+proof fn widths_double(buckets: Buckets, bucket: Int) {
+  require 0 <= bucket < buckets.size()
+
+  claim width(buckets.marks, bucket) >= 1 << ((buckets.size() - 1 - bucket) / max_per_width)
+  decreases buckets.size() - bucket
+
+  if bucket + max_per_width < buckets.size() { widths_double(buckets, bucket + max_per_width) }
+}
 
 // The position in the stream of the oldest value that's still held.
 pub fn Buckets.start(self) -> Int { @marks[0].position }
@@ -54,7 +76,8 @@ fn between(from: Mark, to: Mark) -> Run {
   Run { start: from.position, count: to.position - from.position, sum: to.sum - from.sum }
 }
 
-// Adds a value in a bucket of its own.
+// Adds a value in a bucket of its own. Wherever that makes too many buckets of one width, the
+// oldest two of them merge, which may make too many of the next width.
 pub fn Buckets.push(edit self, value: Int) {
   claim @stream == old @stream + [value]
   claim @start() == (old self).start() and @size() >= 1
@@ -62,7 +85,30 @@ pub fn Buckets.push(edit self, value: Int) {
   last = @marks[@size()]
   @marks.push(Mark { position: last.position + 1, sum: last.sum + value })
   @stream = proof_only(@stream + [value])
+
+  var newest = @marks.size - 2
+  while is_crowded(@marks, newest) {
+    invariant 0 <= newest < @marks.size - 1
+    invariant are_exact(@marks, @stream) and @marks[0] == old @marks[0]
+    invariant widen_with_age(@marks)
+    invariant every bucket in 0..@marks.size - 1 {
+      bucket == newest or not is_crowded(@marks, bucket)
+    }
+
+    decreases newest
+
+    newest -= max_per_width
+    @marks.remove(newest + 1)
+  }
 }
+
+// Whether a bucket and those just before it are too many of one width.
+fn is_crowded(marks: [Mark], bucket: Int) -> Bool {
+  bucket >= max_per_width and width(marks, bucket - max_per_width) == width(marks, bucket)
+}
+
+// The number of values in a bucket.
+fn width(marks: [Mark], bucket: Int) -> Int { marks[bucket + 1].position - marks[bucket].position }
 
 // Drops the older side of a boundary.
 pub fn Buckets.drop_before(edit self, boundary: Int) {
@@ -85,4 +131,12 @@ spec fn are_exact(marks: [Mark], stream: [Int]) -> Bool {
     and every mark in marks {
       0 <= mark.position <= stream.size and mark.sum == stream[..mark.position].sum()
     }
+}
+
+// The newest bucket has one value, and each other is as wide as the next or twice as wide.
+spec fn widen_with_age(marks: [Mark]) -> Bool {
+  (marks.size < 2 or width(marks, marks.size - 2) == 1) and every bucket in 0..marks.size - 2 {
+    width(marks, bucket) == width(marks, bucket + 1)
+      or width(marks, bucket) == 2 * width(marks, bucket + 1)
+  }
 }

@@ -26,3 +26,18 @@ test "a sum stays exact beyond the range of an Int" (value: Int) {
     expect buckets_of(List.filled(100, repeated)).sum() == i128(repeated) * 100
   }
 }
+
+fn Buckets.widths(self) -> List<Int> { List.filled_by(@size(), bucket => width(@marks, bucket)) }
+
+fn widths_after(count: Size) -> List<Int> { buckets_of(List.filled(count, 0)).widths() }
+
+test widths_after {
+  5  => [1, 1, 1, 1, 1]
+  6  => [2, 1, 1, 1, 1]
+  15 => [2, 2, 2, 2, 2, 1, 1, 1, 1, 1]
+  16 => [4, 2, 2, 2, 2, 1, 1, 1, 1]
+}
+
+// There are 4 of each of the 17 widths below 2^17, and 3 of that. The other 82,500 values are in a
+// fifth bucket of 5 widths, since that number has 5 bits set.
+test "a million values need 76 buckets" { expect widths_after(1_000_000).size == 76 }
