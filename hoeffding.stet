@@ -1,0 +1,45 @@
+// The test of whether two runs' means differ by more than chance explains. It's ADWIN's, from
+// section 3.1 of Bifet and Gavaldà, "Learning from Time-Changing Data with Adaptive Windowing":
+//
+//     |older mean - newer mean| > (high - low) * sqrt(ln(4n / delta) / 2m)
+//
+// where n is the two runs' total count, 1/m = 1/older count + 1/newer count, and delta is
+// 1 - confidence. Here both sides are squared and m is moved to the left, so that the right side is
+// the same at every boundary of a window, and needs only one logarithm.
+
+import ./runs { Run }
+
+pub data Test { low: Int, high: Int, confidence: F64 }
+
+// Whether the boundary between two runs fails the test.
+pub fn Test.rejects(self, older: Run, newer: Run) -> Bool {
+  @score(older, newer) > @limit(older.count + newer.count)
+}
+
+// The left side: m times the square of the gap between the means.
+pub fn Test.score(self, older: Run, newer: Run) -> F64 {
+  gap = @mean_above_low(older) - @mean_above_low(newer)
+  gap * gap * effective_count(older, newer)
+}
+
+// The right side: the highest score that passes in a window of `count` values.
+pub fn Test.limit(self, count: Int) -> F64 {
+  range = F64(i128(@high) - @low)
+  range * range * (4.0 * F64(count) / (1.0 - @confidence)).ln() / 2.0
+}
+
+// The largest gap between the runs' means that passes, in the units of the values.
+pub fn Test.threshold(self, older: Run, newer: Run) -> F64 {
+  (@limit(older.count + newer.count) / effective_count(older, newer)).sqrt()
+}
+
+// `low` is subtracted while the numbers are still exact. If the bounds were close together and far
+// from zero, rounding the plain means could hide a gap or make one up.
+fn Test.mean_above_low(self, run: Run) -> F64 {
+  F64(run.sum - i128(@low) * run.count) / F64(run.count)
+}
+
+// The formula's m.
+fn effective_count(older: Run, newer: Run) -> F64 {
+  F64(older.count) * F64(newer.count) / (F64(older.count) + F64(newer.count))
+}
