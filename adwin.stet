@@ -6,8 +6,18 @@ pub module
 
 import ./buckets { Buckets }
 import ./hoeffding { Test }
+import ./runs
 
 pub type Window { test: Test, buckets: Buckets }
+  // No failing boundary is overlooked.
+  claim all_pass(@test, @buckets)
+
+// A part of the stream, with its `start`, `count`, `sum` and `mean()`.
+pub type Run = runs.Run
+
+// The record of one cut: the two sides of the boundary that failed, as they were at the time. Their
+// means were further apart than `threshold`.
+pub data Cut { dropped: Run, kept: Run, threshold: F64 }
 
 pub type BadSetting = low_above_high | confidence_out_of_range
 
@@ -40,18 +50,67 @@ pub fn Window.new(low: Int, high: Int, confidence: F64 = 0.998) -> Window fails 
   Window { test: Test { low, high, confidence }, buckets: Buckets.new() }
 }
 
-// Adds the stream's next value.
-pub fn Window.add(edit self, value: Int) fails OutOfBounds {
+// Adds the stream's next value, and returns the cuts that it caused, in order. Usually there are
+// none. There can be several, since what's kept by one cut is tested again.
+pub fn Window.add(edit self, value: Int) -> ignorable List<Cut> fails OutOfBounds {
   claim succeeds == (@test.low <= value <= @test.high)
   claim if fails { identical(self, old self) }
   claim identical(@test, old @test)
   claim if succeeds { @stream() == (old self).stream() + [value] and @count() >= 1 }
+
+  // The cuts account for all that was dropped, and each was called for.
+  claim if succeeds { lead_from_to(result, (old self).start(), @start()) }
+  claim if succeeds {
+    every cut in result { is_justified(cut, @test, @stream()) }
+  }
+
+  claim terminates
 
   if not (@test.low <= value <= @test.high) {
     fail OutOfBounds { value, low: @test.low, high: @test.high }
   }
 
   @buckets.push(value)
+
+  var cuts = List<Cut>()
+  while worst_boundary(@test, @buckets) is some(boundary) {
+    invariant @buckets.stream == (old self).stream() + [value] and @buckets.size() >= 1
+    invariant lead_from_to(cuts, (old self).start(), @buckets.start())
+    invariant every cut in cuts { is_justified(cut, @test, @buckets.stream) }
+    decreases @buckets.size()
+
+    (dropped, kept) = @buckets.sides(boundary)
+    cuts.push(Cut { dropped, kept, threshold: @test.threshold(dropped, kept) })
+    @buckets.drop_before(boundary)
+  }
+
+  cuts
+}
+
+// Returns the boundary that fails the test by the most, since it's the likeliest place of the
+// change, or none if they all pass. A tie goes to the older one, which drops less.
+fn worst_boundary(test: Test, buckets: Buckets) -> Int? {
+  claim if result is some(boundary) {
+    0 < boundary < buckets.size() and not passes(test, buckets, boundary)
+  } else {
+    all_pass(test, buckets)
+  }
+
+  limit = test.limit(buckets.count())
+  var worst: Int? = none, score_to_beat = limit
+  for boundary in 1..buckets.size() {
+    invariant if worst is some(found) {
+      0 < found < buckets.size() and not passes(test, buckets, found) and score_to_beat > limit
+    } else {
+      identical(score_to_beat, limit) and every done in 1..boundary { passes(test, buckets, done) }
+    }
+
+    (older, newer) = buckets.sides(boundary)
+    score = test.score(older, newer)
+    if score > score_to_beat { (worst, score_to_beat) = (boundary, score) }
+  }
+
+  worst
 }
 
 // The mean of the values in the window, or none before the first is added.
@@ -92,3 +151,28 @@ pub fn Window.bucket_count(self) -> Int {
 
 // Every value that the window has accepted, in order. It's only for claims, and isn't stored.
 pub spec fn Window.stream(self) -> [Int] { @buckets.stream }
+
+spec fn passes(test: Test, buckets: Buckets, boundary: Int) -> Bool {
+  0 < boundary < buckets.size()
+    and not test.rejects(buckets.sides(boundary).0, buckets.sides(boundary).1)
+}
+
+spec fn all_pass(test: Test, buckets: Buckets) -> Bool {
+  every boundary in 1..buckets.size() { passes(test, buckets, boundary) }
+}
+
+// The cut's two sides are exact, they meet, the newer one reaches the end of the stream, and the
+// boundary between them fails the test.
+spec fn is_justified(cut: Cut, test: Test, stream: [Int]) -> Bool {
+  cut.dropped.describes(stream)
+    and cut.kept.describes(stream)
+    and cut.dropped.end() == cut.kept.start
+    and cut.kept.end() == stream.size
+    and test.rejects(cut.dropped, cut.kept)
+}
+
+// The cuts, one after another, move the start of a window from `from` to `to`.
+spec fn lead_from_to(cuts: [Cut], from: Int, to: Int) -> Bool {
+  last = cuts.last() else return from == to
+  last.kept.start == to and lead_from_to(cuts[..cuts.size - 1], from, last.dropped.start)
+}

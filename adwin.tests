@@ -29,3 +29,38 @@ test "a failure says what's wrong" {
   expect "{BadSetting.confidence_out_of_range}"
     == "the confidence must be more than 0 and less than 1"
 }
+
+// Adds a value several times, and returns all the cuts.
+fn Window.add_times(edit self, value: Int, times: Int) -> List<Cut> {
+  var cuts = List<Cut>()
+  for _ in 0..times { cuts.append(@add(value)) }
+  cuts
+}
+
+test "a constant stream is never cut" {
+  (low, high) = each((0, 1), (7, 7), (Int.min_value(), Int.max_value()))
+  var window = Window.new(low, high, 0.01)
+  expect window.add_times(each(low, high), 3000).is_empty() and window.count() == 3000
+}
+
+// The threshold is 60.87 after 20 new values, and 59.43 after 21.
+test "a jump of 60 drops the values from before it, as soon as it's significant" {
+  (before, after) = each((20, 80), (80, 20))
+  var window = Window.new(0, 100)
+  expect window.add_times(before, 1000).is_empty() and window.add_times(after, 20).is_empty()
+
+  [cut] = window.add(after) else panic("there should be one cut")
+  expect cut.dropped == Run { start: 0, count: 1000, sum: 1000 * before }
+  expect cut.kept == Run { start: 1000, count: 21, sum: 21 * after }
+  expect cut.threshold.is_near(59.430_949, 1e-6)
+  expect window.start() == 1000 and window.count() == 21 and window.mean() == F64(after)
+
+  expect window.add_times(after, 1000).is_empty() and window.count() == 1021
+}
+
+test "a higher confidence waits for more evidence" {
+  (confidence, wait) = each((0.5, 13), (0.998, 21), (0.999_999, 32))
+  var window = Window.new(0, 100, confidence)
+  _ = window.add_times(20, 1000)
+  expect window.add_times(80, wait - 1).is_empty() and window.add(80).size == 1
+}
