@@ -64,3 +64,15 @@ test "a higher confidence waits for more evidence" {
   _ = window.add_times(20, 1000)
   expect window.add_times(80, wait - 1).is_empty() and window.add(80).size == 1
 }
+
+// The second boundary passes in the long window, and fails in the short one that the first cut
+// left.
+test "one value can cause two cuts" {
+  var window = Window.new(-100, 100, 0.1)
+  for (value, times) in [(-100, 4000), (-70, 176), (100, 4)] {
+    expect window.add_times(value, times).is_empty()
+  }
+
+  expect window.add(100).map(cut => (cut.dropped.count, cut.kept.count)) == [(4000, 181), (176, 5)]
+  expect window.start() == 4176 and window.mean() == 100.0
+}
