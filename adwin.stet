@@ -4,6 +4,8 @@
 
 pub module
 
+must only panic explicitly
+
 import ./buckets { Buckets }
 import ./hoeffding { Test }
 import ./runs

@@ -10,12 +10,13 @@ import ./runs { Run }
 const max_per_width = 5
 
 // A place between two values, with the count and the sum of all the values that came before it.
-type Mark { position: Int, sum: i128 }
+type Mark { position: Int, sum: i128 } where position >= 0
 
 // Bucket i lies between marks i and i + 1, and bucket 0 is the oldest. `stream` is every value that
 // was ever pushed, and takes no memory.
 pub type Buckets { marks: List<Mark>, pub readonly stream: ProofOnly<List<Int>> }
   claim are_exact(@marks, @stream)
+  claim sums_fit(@marks)
   claim widen_with_age(@marks)
   claim every bucket in 0..@marks.size - 1 { not is_crowded(@marks, bucket) }
 
@@ -73,6 +74,9 @@ pub fn Buckets.sides(self, boundary: Int) -> (Run, Run) {
 }
 
 fn between(from: Mark, to: Mark) -> Run {
+  proved require from.position < to.position
+  proved require can_be_sum(to.sum - from.sum, to.position - from.position)
+
   Run { start: from.position, count: to.position - from.position, sum: to.sum - from.sum }
 }
 
@@ -83,13 +87,15 @@ pub fn Buckets.push(edit self, value: Int) {
   claim @start() == (old self).start() and @size() >= 1
 
   last = @marks[@size()]
-  @marks.push(Mark { position: last.position + 1, sum: last.sum + value })
+  position = last.position.checked_add(1) else panic("a stream has fewer than 2^63 values")
+  @marks.push(Mark { position, sum: last.sum + value })
   @stream = proof_only(@stream + [value])
 
   var newest = @marks.size - 2
   while is_crowded(@marks, newest) {
     invariant 0 <= newest < @marks.size - 1
     invariant are_exact(@marks, @stream) and @marks[0] == old @marks[0]
+    invariant sums_fit(@marks)
     invariant widen_with_age(@marks)
     invariant every bucket in 0..@marks.size - 1 {
       bucket == newest or not is_crowded(@marks, bucket)
@@ -104,11 +110,17 @@ pub fn Buckets.push(edit self, value: Int) {
 
 // Whether a bucket and those just before it are too many of one width.
 fn is_crowded(marks: [Mark], bucket: Int) -> Bool {
+  require bucket < marks.size - 1
+
   bucket >= max_per_width and width(marks, bucket - max_per_width) == width(marks, bucket)
 }
 
 // The number of values in a bucket.
-fn width(marks: [Mark], bucket: Int) -> Int { marks[bucket + 1].position - marks[bucket].position }
+fn width(marks: [Mark], bucket: Int) -> Int {
+  require 0 <= bucket < marks.size - 1
+
+  marks[bucket + 1].position - marks[bucket].position
+}
 
 // Drops the older side of a boundary.
 pub fn Buckets.drop_before(edit self, boundary: Int) {
@@ -131,6 +143,18 @@ spec fn are_exact(marks: [Mark], stream: [Int]) -> Bool {
     and every mark in marks {
       0 <= mark.position <= stream.size and mark.sum == stream[..mark.position].sum()
     }
+}
+
+// No sum is larger than its count allows, which is why none can overflow.
+spec fn sums_fit(marks: [Mark]) -> Bool {
+  every j, to in marks {
+    can_be_sum(to.sum, to.position)
+      and every from in marks[..j] { can_be_sum(to.sum - from.sum, to.position - from.position) }
+  }
+}
+
+spec fn can_be_sum(sum: Int, count: Int) -> Bool {
+  Int.min_value() * count <= sum <= Int.max_value() * count
 }
 
 // The newest bucket has one value, and each other is as wide as the next or twice as wide.

@@ -13,7 +13,7 @@ pub data Test { low: Int, high: Int, confidence: F64 }
 
 // Whether the boundary between two runs fails the test.
 pub fn Test.rejects(self, older: Run, newer: Run) -> Bool {
-  @score(older, newer) > @limit(older.count + newer.count)
+  @score(older, newer) > @limit(i128(older.count) + newer.count)
 }
 
 // The left side: m times the square of the gap between the means.
@@ -23,14 +23,14 @@ pub fn Test.score(self, older: Run, newer: Run) -> F64 {
 }
 
 // The right side: the highest score that passes in a window of `count` values.
-pub fn Test.limit(self, count: Int) -> F64 {
+pub fn Test.limit(self, count: i128) -> F64 {
   range = F64(i128(@high) - @low)
   range * range * (4.0 * F64(count) / (1.0 - @confidence)).ln() / 2.0
 }
 
 // The largest gap between the runs' means that passes, in the units of the values.
 pub fn Test.threshold(self, older: Run, newer: Run) -> F64 {
-  (@limit(older.count + newer.count) / effective_count(older, newer)).sqrt()
+  (@limit(i128(older.count) + newer.count) / effective_count(older, newer)).sqrt()
 }
 
 // `low` is subtracted while the numbers are still exact. If the bounds were close together and far

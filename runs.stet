@@ -2,7 +2,9 @@
 
 // `start` is the position of the run's first value, counting from 0 at the start of the stream. An
 // i128 holds the sum of as many Ints as an Int can count.
-pub data Run { start: Int, count: Int, sum: i128 } where start >= 0 and count >= 1
+pub data Run { start: Int, count: Int, sum: i128 }
+  where start >= 0 and count >= 1,
+    i128(count) * Int.min_value() <= sum <= i128(count) * Int.max_value()
 
 pub fn Run.mean(self) -> F64 { F64(@sum) / F64(@count) }
 
