@@ -13,6 +13,7 @@ import ./runs
 pub type Window { test: Test, buckets: Buckets }
   // No failing boundary is overlooked.
   claim all_pass(@test, @buckets)
+  claim every value in @buckets.stream { @test.low <= value <= @test.high }
 
 // A part of the stream, with its `start`, `count`, `sum` and `mean()`.
 pub type Run = runs.Run
@@ -67,6 +68,7 @@ pub fn Window.add(edit self, value: Int) -> ignorable List<Cut> fails OutOfBound
   }
 
   claim terminates
+  claim never panics except [buckets.stream_is_too_long]
 
   if not (@test.low <= value <= @test.high) {
     fail OutOfBounds { value, low: @test.low, high: @test.high }
@@ -127,12 +129,18 @@ pub fn Window.mean(self) -> F64? {
 pub fn Window.count(self) -> Int {
   claim result == @stream()[@start()..].size
 
+  // The latest value is never dropped.
+  claim (result == 0) == (@stream().size == 0)
+
   @buckets.count()
 }
 
 // The exact sum of the values in the window.
 pub fn Window.sum(self) -> i128 {
   claim result == @stream()[@start()..].sum()
+
+  // The exact mean is never outside the bounds.
+  claim @test.low * @count() <= result <= @test.high * @count()
 
   @buckets.sum()
 }
@@ -143,6 +151,8 @@ pub fn Window.start(self) -> Int { @buckets.start() }
 
 // The number of buckets, which is what the window's memory and the time of `add` depend on.
 pub fn Window.bucket_count(self) -> Int {
+  claim (result == 0) == (@count() == 0)
+
   // There are at most 5 for each binary digit of the count.
   claim result == 0 or 1 << ((result - 1) / 5) <= @count() by {
     buckets.size_is_logarithmic(@buckets)
@@ -171,6 +181,7 @@ spec fn is_justified(cut: Cut, test: Test, stream: [Int]) -> Bool {
     and cut.dropped.end() == cut.kept.start
     and cut.kept.end() == stream.size
     and test.rejects(cut.dropped, cut.kept)
+    and identical(cut.threshold, test.threshold(cut.dropped, cut.kept))
 }
 
 // The cuts, one after another, move the start of a window from `from` to `to`.

@@ -16,6 +16,7 @@ type Mark { position: Int, sum: i128 } where position >= 0
 // was ever pushed, and takes no memory.
 pub type Buckets { marks: List<Mark>, pub readonly stream: ProofOnly<List<Int>> }
   claim are_exact(@marks, @stream)
+  claim @marks.size > 1 or @stream.size == 0
   claim sums_fit(@marks)
   claim widen_with_age(@marks)
   claim every bucket in 0..@marks.size - 1 { not is_crowded(@marks, bucket) }
@@ -87,7 +88,7 @@ pub fn Buckets.push(edit self, value: Int) {
   claim @start() == (old self).start() and @size() >= 1
 
   last = @marks[@size()]
-  position = last.position.checked_add(1) else panic("a stream has fewer than 2^63 values")
+  position = last.position.checked_add(1) else stream_is_too_long()
   @marks.push(Mark { position, sum: last.sum + value })
   @stream = proof_only(@stream + [value])
 
@@ -107,6 +108,9 @@ pub fn Buckets.push(edit self, value: Int) {
     @marks.remove(newest + 1)
   }
 }
+
+// At a billion values a second, this would take 292 years.
+pub fn stream_is_too_long() -> never { panic("a stream must have fewer than 2^63 values") }
 
 // Whether a bucket and those just before it are too many of one width.
 fn is_crowded(marks: [Mark], bucket: Int) -> Bool {
