@@ -76,3 +76,17 @@ test "one value can cause two cuts" {
   expect window.add(100).map(cut => (cut.dropped.count, cut.kept.count)) == [(4000, 181), (176, 5)]
   expect window.start() == 4176 and window.mean() == 100.0
 }
+
+fn worst_boundary_of(values: [Int]) -> Int? {
+  var buckets = Buckets.new()
+  for value in values { buckets.push(value) }
+
+  // With bounds this tight, every gap fails.
+  worst_boundary(Test { low: 0, high: 0, confidence: 0.5 }, buckets)
+}
+
+test "the worst boundary is chosen, and the older of two that tie" {
+  expect worst_boundary_of([0, 49, 100]) == 2
+  expect worst_boundary_of([0, 50, 100]) == 1
+  expect worst_boundary_of([50, 50, 50]) is none
+}
