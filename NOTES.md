@@ -18,3 +18,7 @@
 4. No failing boundary is overlooked: once a value has been added, every boundary passes.
 5. The number of buckets grows only with the logarithm of the window's length.
 6. A value outside my bounds is refused, and changes nothing.
+
+## Other rules
+- If two boundaries fail by exactly as much, the cut falls at the older one.
+- The two bounds may be equal. Such a window is never cut.

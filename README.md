@@ -1,2 +1,84 @@
 # adwin
-An average that chooses its own window length, as SPEC.md describes.
+An average that chooses its own window length. The window grows while a stream of whole numbers
+stays steady, and drops its older part once that part's mean is significantly different. You get the
+current mean, the length that it rests on, and a record of each cut. The method is ADWIN (Bifet and
+Gavaldà, "Learning from Time-Changing Data with Adaptive Windowing", 2007).
+
+Add it to your project with `stet add PATH/TO/THIS/FOLDER stats/adwin`.
+
+```stet
+import stats/adwin { Window }
+
+fn main() {
+  var window = Window.new(0, 100)  // Every value will be from 0 to 100.
+  for i in 0..1500 {
+    for cut in window.add(if i < 1000 { 20 } else { 80 }) {
+      Console.print("at {cut.kept.start}, the mean went from {cut.dropped.mean()} to {cut.kept.mean()}")
+    }
+  }
+
+  if window.mean() is some(mean) { Console.print("the last {window.count()} average {mean}") }
+}
+```
+```text
+at 1000, the mean went from 20 to 80
+the last 500 average 80
+```
+demo/main.stet follows a noisy error rate through an outage. Build and run it with
+`stet run demo/main.stet`.
+
+| Call | What it does |
+|-|-|
+| `Window.new(low, high, confidence = 0.998)` | Makes an empty window for Ints from `low` to `high`. It fails with `BadSetting` if `low > high`, or unless `0 < confidence < 1`. |
+| `add(value)` | Adds the next value, and returns the list of cuts that it caused, which is usually empty. It fails with `OutOfBounds` for a value outside the bounds. |
+| `mean()` | The window's mean, or none if nothing has been added. |
+| `count()`, `sum()` | The window's length, and its exact sum as an i128. |
+| `start()` | The position of the window's oldest value, counting the accepted values from 0. |
+| `bucket_count()` | The number of buckets in use. |
+
+A `Cut` has the `dropped` and the `kept` side of the boundary, each a `Run` with a `start`, `count`,
+`sum` and `mean()`, and the `threshold` that the gap between those means exceeded. The window doesn't
+store its cuts, so keep the ones that you want.
+
+## When it cuts
+Values are kept in buckets of 1, 2, 4, 8… values, with at most five of each size. After each `add`,
+every boundary between two buckets is tested. With `n0` values on its older side and `n1` on its
+newer, it fails if their means are further apart than
+
+    (high - low) * sqrt((1/n0 + 1/n1) / 2 * ln(4 * (n0 + n1) / (1 - confidence)))
+
+All that's older than the worst failing boundary is dropped, and the rest is tested again. A cut can
+only fall between buckets, so it may be a little before or after the real change.
+
+- **The confidence is 1 minus the `delta` of the paper** and of other libraries, so their 0.002 is
+  0.998 here. By the paper's theorem, if the values are independent and their mean is steady, the
+  chance that one `add` cuts is at most `1 - confidence`. In practice it's far lower.
+- **Choose tight bounds,** since a shift is measured against `high - low`. For fractions, choose a
+  unit that makes them whole, such as thousandths. After a million steady values, at the default
+  confidence:
+
+| A shift of this much of the range | 50% | 20% | 10% | 5% | 1% |
+|-|-:|-:|-:|-:|-:|
+| is cut after this many values | 43 | 268 | 1,133 | 4,367 | 121,363 |
+
+An `add` takes about a microsecond. A window of 50 million values has about 100 buckets, which take
+a few kilobytes.
+
+## What's proved
+These hold for any stream and any settings.
+- The window is an unbroken run of the newest values, and the latest is always in it. Its count and
+  sum are exactly theirs, and `mean()` divides the one by the other in floating point.
+- Values are dropped only by the cuts that `add` returns. Each cut has the exact positions, counts
+  and sums of the two sides of a boundary that failed the test.
+- When `add` returns, every boundary passes the test.
+- There are at most five buckets for each binary digit of the window's count.
+- A value is refused exactly when it's outside the bounds, and then nothing changes.
+- `add` always ends, and doesn't overflow or panic before a stream has 2^63 values.
+
+## What's only tested
+- That the test, which is worked out in floating point, is the formula above. It's compared with
+  thresholds worked out to 40 digits, and with a slow ADWIN that keeps every value.
+- That a cut falls at the worst of the failing boundaries, and that the buckets have just the sizes
+  described. Both are compared with that slow version.
+- That a constant stream and a fair coin aren't cut, and that a coin that changes is noticed soon.
+  The chance of a false cut is the paper's result, and isn't proved here.
