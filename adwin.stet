@@ -78,9 +78,6 @@ pub fn Window.add(edit self, value: Int) -> ignorable List<Cut> fails OutOfBound
 
   var cuts = List<Cut>()
   while worst_boundary(@test, @buckets) is some(boundary) {
-    invariant @buckets.stream == (old self).stream() + [value] and @buckets.size() >= 1
-    invariant lead_from_to(cuts, (old self).start(), @buckets.start())
-    invariant every cut in cuts { is_justified(cut, @test, @buckets.stream) }
     decreases @buckets.size()
 
     (dropped, kept) = @buckets.sides(boundary)

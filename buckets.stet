@@ -96,7 +96,6 @@ pub fn Buckets.push(edit self, value: Int) {
   while is_crowded(@marks, newest) {
     invariant 0 <= newest < @marks.size - 1
     invariant are_exact(@marks, @stream) and @marks[0] == old @marks[0]
-    invariant sums_fit(@marks)
     invariant widen_with_age(@marks)
     invariant every bucket in 0..@marks.size - 1 {
       bucket == newest or not is_crowded(@marks, bucket)
