@@ -1,3 +1,6 @@
+import random
+import ./tests/exact { exact_gap }
+
 // The test doesn't look at where a run starts.
 fn run_of(count: Int, sum: i128) -> Run { Run { start: 0, count, sum } }
 
@@ -37,4 +40,64 @@ test "equal means always pass" (a: Int, b: Int, c: Int, older_count: Count, newe
   older = run_of(older_count, i128(mean) * older_count)
   newer = run_of(newer_count, i128(mean) * newer_count)
   expect not Test { low, high, confidence: each(1e-9, 0.998) }.rejects(older, newer)
+}
+
+// The formula as README.md gives it.
+fn formula(hoeffding: Test, older_count: Int, newer_count: Int) -> F64 {
+  (n0, n1) = (F64(older_count), F64(newer_count))
+  logarithm = (4.0 * (n0 + n1) / (1.0 - hoeffding.confidence)).ln()
+  F64(i128(hoeffding.high) - hoeffding.low) * ((1.0 / n0 + 1.0 / n1) / 2.0 * logarithm).sqrt()
+}
+
+// Moves the newer run's mean from the older one's toward `bound`, and finds by bisection where the
+// boundary begins to fail. The runs on both sides of that place have to agree with the formula.
+fn check_edge(hoeffding: Test, older: Run, newer_count: Int, bound: Int) {
+  expected = formula(hoeffding, older.count, newer_count)
+  rounding = 1e-14 * F64(i128(hoeffding.high) - hoeffding.low)
+
+  var passing = older.sum.mul_div(newer_count, older.count, :half_even) else panic("it's a sum")
+  var failing = i128(bound) * newer_count
+  threshold = hoeffding.threshold(older, run_of(newer_count, passing))
+  expect threshold.is_near(expected, 1e-14 * expected)
+
+  if hoeffding.rejects(older, run_of(newer_count, failing)) {
+    while (failing - passing).abs() > 1 {
+      middle = passing + (failing - passing) / 2
+      is_rejected = hoeffding.rejects(older, run_of(newer_count, middle))
+      if is_rejected { failing = middle } else { passing = middle }
+    }
+
+    expect exact_gap(older, run_of(newer_count, failing)) > max(expected, threshold) - rounding
+  } else {
+    passing = failing
+  }
+
+  expect not hoeffding.rejects(older, run_of(newer_count, passing))
+  expect exact_gap(older, run_of(newer_count, passing)) <= min(expected, threshold) + rounding
+}
+
+// A random count of each length in binary digits. Any two add up to an Int.
+fn counts_of_every_size(edit rng: random.Rng) -> List<Int> {
+  List.filled_by(62, digits => (1 << digits) + rng.below(1 << digits))
+}
+
+test "a boundary fails where the formula says, for runs of every length" {
+  (low, high) = each(
+    (0, 1),
+    (-100, 100),
+    (0, 1_000_000_000_000_001),
+    (Int.max_value() - 1000, Int.max_value()),
+    (Int.min_value(), Int.max_value()),
+  )
+
+  confidences = [1e-300, 0.5, 0.998, 1.0.nextafter(0.0)]
+  var rng = random.new(1)
+  for older_count in counts_of_every_size(edit rng) {
+    for newer_count in counts_of_every_size(edit rng) {
+      hoeffding = Test { low, high, confidence: confidences[rng.below(confidences.size)] }
+      above_low = (i128(high) - low) * older_count / 1000 * rng.below(1001)
+      older = run_of(older_count, i128(low) * older_count + above_low)
+      check_edge(hoeffding, older, newer_count, if rng.below(2) == 0 { low } else { high })
+    }
+  }
 }

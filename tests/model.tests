@@ -2,13 +2,14 @@
 
 import adwin { Cut, Run, Window }
 import random
+import ./exact { exact_gap }
 
 // `widths` has the number of values in each bucket, oldest first.
 type Model {
   range: F64,
   delta: F64,
   dropped: Int = 0,
-  values: List<Int> = [],
+  values: List<i128> = [],
   widths: List<Int> = [],
 }
 
@@ -56,21 +57,27 @@ fn Model.cut_at(self, at: Int) -> Cut {
   }
 }
 
-fn gap(cut: Cut) -> F64 {
-  (F64(cut.dropped.sum) / F64(cut.dropped.count) - F64(cut.kept.sum) / F64(cut.kept.count)).abs()
-}
+fn gap(cut: Cut) -> F64 { exact_gap(cut.dropped, cut.kept) }
 
-// Runs both on values from -100 to 100.
-fn compare(values: [Int], confidence: F64) {
-  var window = Window.new(-100, 100, confidence)
-  var model = Model { range: 200.0, delta: 1.0 - confidence }
+// Where the values from -100 to 100 are moved to, so that one stream can try several bounds.
+type Scale { middle: Int, step: Int }
+
+fn Scale.apply(self, value: Int) -> Int { @middle + value * @step }
+
+const unscaled = Scale { middle: 0, step: 1 }
+
+// Runs both on values from -100 to 100, once they're scaled.
+fn compare(values: [Int], confidence: F64, scale: Scale = unscaled) {
+  var window = Window.new(scale.apply(-100), scale.apply(100), confidence)
+  var model = Model { range: 200.0 * F64(scale.step), delta: 1.0 - confidence }
   for value in values {
-    cuts = window.add(value)
-    expected = model.add(value)
+    cuts = window.add(scale.apply(value))
+    expected = model.add(scale.apply(value))
     expect cuts.size == expected.size
     for i, cut in cuts {
       expect cut.dropped == expected[i].dropped and cut.kept == expected[i].kept
-      expect cut.threshold.is_near(expected[i].threshold, 1e-9)
+      expect cut.threshold.is_near(expected[i].threshold, 1e-9 * F64(scale.step))
+      expect gap(cut) > cut.threshold
     }
 
     expect window.start() == model.dropped and window.bucket_count() == model.widths.size
@@ -93,4 +100,16 @@ test "the window agrees with the model on noisy steps" (phases: Phases, seed: In
 
 test "the window agrees with the model on a slow drift" {
   compare(List.filled_by(2000, i => i / 10 - 100), 0.9)
+}
+
+test "the window agrees with the model on bounds that are wide, or far from zero" {
+  scale = each(
+    Scale { middle: Int.max_value() - 100, step: 1 },
+    Scale { middle: Int.min_value() + 100, step: 1 },
+    Scale { middle: 0, step: Int.max_value() / 100 },
+  )
+
+  var rng = random.new(1)
+  levels = [-90, 90, 0, 70, -60]
+  compare(List.filled_by(1000, i => levels[i / 200] - 10 + rng.below(21)), 0.998, scale)
 }

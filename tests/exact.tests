@@ -1,0 +1,12 @@
+// Exact arithmetic on runs, for the tests to judge the package's floating point by.
+
+import big { Integer }
+import ../runs { Run }
+
+// The gap between two runs' exact means, rounded only once.
+pub fn exact_gap(older: Run, newer: Run) -> F64 {
+  left = Integer.from_i128(older.sum).mul_int(newer.count)
+  right = Integer.from_i128(newer.sum).mul_int(older.count)
+  divisor = Integer.from_int(older.count).mul_int(newer.count)
+  left.sub(right).abs().divide_to_float(divisor) else panic("a gap is less than 2^64")
+}
