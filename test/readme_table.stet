@@ -27,7 +27,7 @@ fn main() {
 
   shifts = row("A shift of this much of the range")
   promised = row("is cut after this many values")
-  actual = shifts.map(percent => values_until_cut(steady, percent))
+  actual = shifts.map(percent => values_until_cut(copy steady, percent))
   if shifts.is_empty() or actual != promised {
     panic("shifts of {shifts} percent were cut after {actual} values, not {promised}")
   }
