@@ -48,6 +48,8 @@ pub fn Window.new(low: Int, high: Int, confidence: F64 = 0.998) -> Window fails 
     result.stream().size == 0 and identical(result.test, Test { low, high, confidence })
   }
 
+  claim never panics
+
   if low > high { fail :low_above_high }
   if not (0.0 < confidence < 1.0) { fail :confidence_out_of_range }
   Window { test: Test { low, high, confidence }, buckets: Buckets.new() }
@@ -118,6 +120,7 @@ fn worst_boundary(test: Test, buckets: Buckets) -> Int? {
 pub fn Window.mean(self) -> F64? {
   claim (result is none) == (@count() == 0)
   claim if result is some(mean) { identical(mean, F64(@sum()) / F64(@count())) }
+  claim never panics
 
   if @count() == 0 { none } else { F64(@sum()) / F64(@count()) }
 }
@@ -125,6 +128,7 @@ pub fn Window.mean(self) -> F64? {
 // The number of values in the window.
 pub fn Window.count(self) -> Int {
   claim result == @stream()[@start()..].size
+  claim never panics
 
   // The latest value is never dropped.
   claim (result == 0) == (@stream().size == 0)
@@ -135,6 +139,7 @@ pub fn Window.count(self) -> Int {
 // The exact sum of the values in the window.
 pub fn Window.sum(self) -> i128 {
   claim result == @stream()[@start()..].sum()
+  claim never panics
 
   // The exact mean is never outside the bounds.
   claim @test.low * @count() <= result <= @test.high * @count()
@@ -144,11 +149,16 @@ pub fn Window.sum(self) -> i128 {
 
 // The position in the stream of the window's oldest value, counting from 0. That's also the number
 // of values that have been dropped.
-pub fn Window.start(self) -> Int { @buckets.start() }
+pub fn Window.start(self) -> Int {
+  claim never panics
+
+  @buckets.start()
+}
 
 // The number of buckets, which is what the window's memory and the time of `add` depend on.
 pub fn Window.bucket_count(self) -> Int {
   claim (result == 0) == (@count() == 0)
+  claim never panics
 
   // There are at most 5 for each binary digit of the count.
   claim result == 0 or 1 << ((result - 1) / 5) <= @count() by {

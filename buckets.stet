@@ -10,7 +10,9 @@ import ./runs { Run }
 const max_per_width = 5
 
 // A place between two values, with the count and the sum of all the values that came before it.
-type Mark { position: Int, sum: i128 } where position >= 0
+// The limit on the sum shows that adding a value to it can't overflow.
+type Mark { position: Int, sum: i128 }
+  where position >= 0, i128(position) * Int.min_value() <= sum <= i128(position) * Int.max_value()
 
 // Bucket i lies between marks i and i + 1, and bucket 0 is the oldest. `stream` is every value that
 // was ever pushed, and takes no memory.
