@@ -119,10 +119,21 @@ fn worst_boundary(test: Test, buckets: Buckets) -> Int? {
 // The mean of the values in the window, or none before the first is added.
 pub fn Window.mean(self) -> F64? {
   claim (result is none) == (@count() == 0)
-  claim if result is some(mean) { identical(mean, F64(@sum()) / F64(@count())) }
+  claim if result is some(mean) { runs.is_near_quotient(mean, @sum(), @count()) }
+  claim if result is some(mean) {
+    identical(mean, Run { start: @start(), count: @count(), sum: @sum() }.mean())
+  }
+
+  // Rounding never takes it outside the bounds.
+  claim if result is some(mean) { F64(@test.low) <= mean <= F64(@test.high) }
+
   claim never panics
 
-  if @count() == 0 { none } else { F64(@sum()) / F64(@count()) }
+  whole = try @buckets.whole()
+  prove @test.low * whole.count <= @sum() <= @test.high * whole.count
+  proof runs.conversion_keeps_order(@test.low, whole.mean_rounded_down())
+  proof runs.conversion_keeps_order(whole.mean_rounded_up(), @test.high)
+  whole.mean()
 }
 
 // The number of values in the window.

@@ -43,6 +43,14 @@ test "a constant stream is never cut" {
   expect window.add_times(each(low, high), 3000).is_empty() and window.count() == 3000
 }
 
+// The plain quotient of this sum and count is 1000000000000001.1.
+test "rounding doesn't take the mean outside the bounds" {
+  value = each(1_000_000_000_000_001, -1_000_000_000_000_001)
+  var window = Window.new(min(value, 0), max(value, 0))
+  _ = window.add_times(value, 11)
+  expect window.mean() == F64(value)
+}
+
 // The threshold is 60.87 after 20 new values, and 59.43 after 21.
 test "a jump of 60 drops the values from before it, as soon as it's significant" {
   (before, after) = each((20, 80), (80, 20))

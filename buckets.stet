@@ -64,6 +64,14 @@ pub fn Buckets.sum(self) -> i128 {
   @marks[@size()].sum - @marks[0].sum
 }
 
+// Returns all the values that are held, or none if there aren't any.
+pub fn Buckets.whole(self) -> Run? {
+  claim (result is none) == (@count() == 0)
+  claim if result is some(run) { run.count == @count() and run.sum == @sum() }
+
+  if @size() == 0 { none } else { between(@marks[0], @marks[@size()]) }
+}
+
 // Returns the values on the older and the newer side of the boundary that follows the oldest
 // `boundary` buckets.
 pub fn Buckets.sides(self, boundary: Int) -> (Run, Run) {

@@ -10,3 +10,9 @@ pub fn exact_gap(older: Run, newer: Run) -> F64 {
   divisor = Integer.from_int(older.count).mul_int(newer.count)
   left.sub(right).abs().divide_to_float(divisor) else panic("a gap is less than 2^64")
 }
+
+// A run's exact mean, rounded only once.
+pub fn exact_mean(run: Run) -> F64 {
+  Integer.from_i128(run.sum).divide_to_float(Integer.from_int(run.count))
+    else panic("a mean is less than 2^64")
+}
