@@ -7,6 +7,7 @@ pub module
 must only panic explicitly
 
 import ./buckets { Buckets }
+import ./formula
 import ./hoeffding { Test }
 import ./runs
 
@@ -14,12 +15,13 @@ pub type Window { test: Test, buckets: Buckets }
   // No failing boundary is overlooked.
   claim all_pass(@test, @buckets)
   claim every value in @buckets.stream { @test.low <= value <= @test.high }
+  claim @test.low <= @test.high and 0.0 < @test.confidence < 1.0
 
 // A part of the stream, with its `start`, `count`, `sum` and `mean()`.
 pub type Run = runs.Run
 
 // The record of one cut: the two sides of the boundary that failed, as they were at the time. Their
-// means were further apart than `threshold`.
+// exact means were further apart than `threshold`, give or take rounding.
 pub data Cut { dropped: Run, kept: Run, threshold: F64 }
 
 pub type BadSetting = low_above_high | confidence_out_of_range
@@ -68,6 +70,13 @@ pub fn Window.add(edit self, value: Int) -> ignorable List<Cut> fails OutOfBound
   claim if succeeds {
     every cut in result { is_justified(cut, @test, @stream()) }
   }
+
+  // By README.md's formula, each cut's gap was too large, and no gap that's left is.
+  claim if succeeds {
+    every cut in result { exceeds_threshold(cut, @test) }
+  }
+
+  claim every boundary in 1..@buckets.size() { is_within_threshold(@test, @buckets, boundary) }
 
   claim terminates
   claim never panics except [buckets.stream_is_too_long]
@@ -200,6 +209,22 @@ spec fn is_justified(cut: Cut, test: Test, stream: [Int]) -> Bool {
     and cut.kept.end() == stream.size
     and test.rejects(cut.dropped, cut.kept)
     and identical(cut.threshold, test.threshold(cut.dropped, cut.kept))
+}
+
+// The gap between the cut's means is above both the formula's threshold and the one that it
+// records.
+spec fn exceeds_threshold(cut: Cut, test: Test) -> Bool {
+  gap = formula.gap(test, cut.dropped, cut.kept)
+  not formula.applies(test, cut.dropped, cut.kept)
+    or (formula.is_above(gap, formula.threshold(test, cut.dropped, cut.kept))
+      and formula.is_above(gap, cut.threshold))
+}
+
+spec fn is_within_threshold(test: Test, buckets: Buckets, boundary: Int) -> Bool {
+  if not (0 < boundary < buckets.size()) { return false }
+  (older, newer) = buckets.sides(boundary)
+  not formula.applies(test, older, newer)
+    or formula.is_at_most(formula.gap(test, older, newer), formula.threshold(test, older, newer))
 }
 
 // The cuts, one after another, move the start of a window from `from` to `to`.

@@ -7,12 +7,27 @@
 // 1 - confidence. Here both sides are squared and m is moved to the left, so that the right side is
 // the same at every boundary of a window, and needs only one logarithm.
 
+part proofs/hoeffding
+
+import ./formula
 import ./runs { Run }
 
 pub data Test { low: Int, high: Int, confidence: F64 }
 
 // Whether the boundary between two runs fails the test.
 pub fn Test.rejects(self, older: Run, newer: Run) -> Bool {
+  spec gap = formula.gap(self, older, newer)
+  spec threshold = formula.threshold(self, older, newer)
+
+  claim if formula.applies(self, older, newer) {
+    if result { formula.is_above(gap, threshold) } else { formula.is_at_most(gap, threshold) }
+  }
+
+  claim if formula.applies(self, older, newer) and result {
+    formula.is_above(gap, @threshold(older, newer))
+  }
+
+  proof follows_formula(self, older, newer)
   @score(older, newer) > @limit(i128(older.count) + newer.count)
 }
 
@@ -30,6 +45,12 @@ pub fn Test.limit(self, count: i128) -> F64 {
 
 // The largest gap between the runs' means that passes, in the units of the values.
 pub fn Test.threshold(self, older: Run, newer: Run) -> F64 {
+  spec expected = formula.threshold(self, older, newer)
+
+  claim if formula.applies(self, older, newer) { (result - expected).abs() <= 1e-14 * expected }
+  tested claim if @low < @high and 0.0 < @confidence < 1.0 { formula.applies(self, older, newer) }
+
+  proof follows_formula(self, older, newer)
   (@limit(i128(older.count) + newer.count) / effective_count(older, newer)).sqrt()
 }
 

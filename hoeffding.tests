@@ -43,7 +43,7 @@ test "equal means always pass" (a: Int, b: Int, c: Int, older_count: Count, newe
 }
 
 // The formula as README.md gives it.
-fn formula(hoeffding: Test, older_count: Int, newer_count: Int) -> F64 {
+fn readme_threshold(hoeffding: Test, older_count: Int, newer_count: Int) -> F64 {
   (n0, n1) = (F64(older_count), F64(newer_count))
   logarithm = (4.0 * (n0 + n1) / (1.0 - hoeffding.confidence)).ln()
   F64(i128(hoeffding.high) - hoeffding.low) * ((1.0 / n0 + 1.0 / n1) / 2.0 * logarithm).sqrt()
@@ -52,7 +52,7 @@ fn formula(hoeffding: Test, older_count: Int, newer_count: Int) -> F64 {
 // Moves the newer run's mean from the older one's toward `bound`, and finds by bisection where the
 // boundary begins to fail. The runs on both sides of that place have to agree with the formula.
 fn check_edge(hoeffding: Test, older: Run, newer_count: Int, bound: Int) {
-  expected = formula(hoeffding, older.count, newer_count)
+  expected = readme_threshold(hoeffding, older.count, newer_count)
   rounding = 1e-14 * F64(i128(hoeffding.high) - hoeffding.low)
 
   var passing = older.sum.mul_div(newer_count, older.count, :half_even) else panic("it's a sum")
@@ -100,4 +100,16 @@ test "a boundary fails where the formula says, for runs of every length" {
       check_edge(hoeffding, older, newer_count, if rng.below(2) == 0 { low } else { high })
     }
   }
+}
+
+// The prover can't see these ranges, and the claims about the formula rest on them. Each quantity
+// is at its least and its greatest in one of these corners.
+test "the formula's claims apply at the extremes" {
+  (least, most) = (Int.min_value(), Int.max_value())
+  (low, high) = each((least, least + 1), (most - 1, most), (least, most))
+  hoeffding = Test { low, high, confidence: each(5e-324, 1.0.nextafter(0.0)) }
+  (older_count, newer_count) = (each(1, most), each(1, most))
+  older = run_of(older_count, i128(each(least, most)) * older_count)
+  newer = run_of(newer_count, i128(each(least, most)) * newer_count)
+  claim formula.applies(hoeffding, older, newer)
 }

@@ -1,0 +1,40 @@
+// The test as README.md states it, for claims to hold hoeffding.stet to. It shares no code with
+// that module, so that one slip can't change both.
+
+import ./hoeffding { Test }
+import ./runs { Run }
+
+// How far apart two results may be because of rounding alone, as a share of either.
+const rounding = 1e-13
+
+// The gap between two runs' means. Each is measured from the low bound, so its rounding is small
+// beside the range even if the bounds are far from zero.
+pub spec fn gap(test: Test, older: Run, newer: Run) -> F64 {
+  older_mean = F64(older.sum - i128(test.low) * older.count) / F64(older.count)
+  newer_mean = F64(newer.sum - i128(test.low) * newer.count) / F64(newer.count)
+  (older_mean - newer_mean).abs()
+}
+
+pub spec fn threshold(test: Test, older: Run, newer: Run) -> F64 {
+  (n0, n1) = (F64(older.count), F64(newer.count))
+  range(test) * ((1.0 / n0 + 1.0 / n1) / 2.0 * logarithm(test, older, newer)).sqrt()
+}
+
+pub spec fn range(test: Test) -> F64 { F64(i128(test.high) - test.low) }
+
+pub spec fn logarithm(test: Test, older: Run, newer: Run) -> F64 {
+  (4.0 * F64(i128(older.count) + newer.count) / (1.0 - test.confidence)).ln()
+}
+
+// What the proofs take on trust, since the prover can't see inside `ln` or the conversion of a
+// large i128. It's true of any two runs, for valid settings whose bounds differ. That's only
+// tested.
+pub spec fn applies(test: Test, older: Run, newer: Run) -> Bool {
+  1.0 <= logarithm(test, older, newer) <= 100.0
+    and 1.0 <= range(test) <= 1e20
+    and 0.0 <= gap(test, older, newer) <= 1e20
+}
+
+// These are `a > b` and `a <= b`, give or take rounding.
+pub spec fn is_above(a: F64, b: F64) -> Bool { a > b * (1.0 - rounding) }
+pub spec fn is_at_most(a: F64, b: F64) -> Bool { a <= b * (1.0 + rounding) }
