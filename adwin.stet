@@ -108,6 +108,8 @@ fn worst_boundary(test: Test, buckets: Buckets) -> Int? {
     all_pass(test, buckets)
   }
 
+  claim if result is some(boundary) { is_worst(test, buckets, boundary, buckets.size()) }
+
   limit = test.limit(buckets.count())
   var worst: Int? = none, score_to_beat = limit
   for boundary in 1..buckets.size() {
@@ -115,6 +117,14 @@ fn worst_boundary(test: Test, buckets: Buckets) -> Int? {
       0 < found < buckets.size() and not passes(test, buckets, found) and score_to_beat > limit
     } else {
       identical(score_to_beat, limit) and every done in 1..boundary { passes(test, buckets, done) }
+    }
+
+    invariant if worst is some(found) {
+      found < boundary
+        and identical(score_to_beat, score_at(test, buckets, found))
+        and is_worst(test, buckets, found, boundary)
+    } else {
+      every done in 1..boundary { not (score_at(test, buckets, done) > limit) }
     }
 
     (older, newer) = buckets.sides(boundary)
@@ -198,6 +208,18 @@ spec fn passes(test: Test, buckets: Buckets, boundary: Int) -> Bool {
 
 spec fn all_pass(test: Test, buckets: Buckets) -> Bool {
   every boundary in 1..buckets.size() { passes(test, buckets, boundary) }
+}
+
+// Of the boundaries before `end`, none scores more than `worst`, and no older one scores as much.
+spec fn is_worst(test: Test, buckets: Buckets, worst: Int, end: Int) -> Bool {
+  highest = score_at(test, buckets, worst)
+  (every other in 1..end { not (score_at(test, buckets, other) > highest) })
+    and every older in 1..worst { not (score_at(test, buckets, older) >= highest) }
+}
+
+spec fn score_at(test: Test, buckets: Buckets, boundary: Int) -> F64 {
+  if not (0 < boundary < buckets.size()) { return 0.0 }
+  test.score(buckets.sides(boundary).0, buckets.sides(boundary).1)
 }
 
 // The cut's two sides are exact, they meet, the newer one reaches the end of the stream, and the
