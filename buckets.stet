@@ -21,6 +21,7 @@ pub type Buckets { marks: List<Mark>, pub readonly stream: ProofOnly<List<Int>> 
   claim @marks.size > 1 or @stream.size == 0
   claim sums_fit(@marks)
   claim widen_with_age(@marks)
+  claim widen_slowly(@marks)
   claim every bucket in 0..@marks.size - 1 { not is_crowded(@marks, bucket) }
 
 pub fn Buckets.new() -> Buckets {
@@ -106,7 +107,7 @@ pub fn Buckets.push(edit self, value: Int) {
   while is_crowded(@marks, newest) {
     invariant 0 <= newest < @marks.size - 1
     invariant are_exact(@marks, @stream) and @marks[0] == old @marks[0]
-    invariant widen_with_age(@marks)
+    invariant widen_with_age(@marks) and widen_slowly(@marks)
     invariant every bucket in 0..@marks.size - 1 {
       bucket == newest or not is_crowded(@marks, bucket)
     }
@@ -175,5 +176,14 @@ spec fn widen_with_age(marks: [Mark]) -> Bool {
   (marks.size < 2 or width(marks, marks.size - 2) == 1) and every bucket in 0..marks.size - 2 {
     width(marks, bucket) == width(marks, bucket + 1)
       or width(marks, bucket) == 2 * width(marks, bucket + 1)
+  }
+}
+
+// Only the oldest width can have fewer than 4 buckets. Without this, buckets could be so few that
+// no boundary was near a change, and every boundary would pass.
+spec fn widen_slowly(marks: [Mark]) -> Bool {
+  every bucket in 0..marks.size - 2 {
+    width(marks, bucket) == width(marks, bucket + 1)
+      or (bucket + 4 < marks.size - 1 and width(marks, bucket + 4) == width(marks, bucket + 1))
   }
 }
