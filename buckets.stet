@@ -81,6 +81,7 @@ pub fn Buckets.sides(self, boundary: Int) -> (Run, Run) {
   claim result.0.describes(@stream) and result.1.describes(@stream)
   claim result.0.start == @start() and result.0.end() == result.1.start
   claim result.1.start == @marks[boundary].position and result.1.end() == @stream.size
+  claim never panics
 
   (between(@marks[0], @marks[boundary]), between(@marks[boundary], @marks[@size()]))
 }
