@@ -18,6 +18,7 @@
 4. No failing boundary is overlooked: once a value has been added, every boundary passes.
 5. The number of buckets grows only with the logarithm of the window's length.
 6. A value outside my bounds is refused, and changes nothing.
+7. The mean that I'm given is never outside my bounds, and is the exact mean but for rounding.
 
 ## Other rules
 - If two boundaries fail by exactly as much, the cut falls at the older one.

@@ -40,6 +40,15 @@ A `Cut` has the `dropped` and the `kept` side of the boundary, each a `Run` with
 `sum` and `mean()`, and the `threshold` that the gap between those means exceeded. The window doesn't
 store its cuts, so keep the ones that you want.
 
+Counts and sums are exact, but means and thresholds are floats.
+- A `mean()` is right to 14 digits. It's never outside the bounds, once they're converted to floats.
+- The test rounds too, so a gap within `1e-14 * (high - low)` of its threshold may go either way.
+- The test measures each mean from `low`. So if the bounds are close together and far from zero, it
+  can see a gap that the two `mean()`s are too coarse to show. Use the sums there.
+
+No call panics, except an `add` that would be the stream's 2^63rd value. That's the one `panic` that
+`stet add` reports.
+
 ## When it cuts
 Values are kept in buckets of 1, 2, 4, 8… values, with at most five of each size. After each `add`,
 every boundary between two buckets is tested. With `n0` values on its older side and `n1` on its
@@ -67,18 +76,39 @@ a few kilobytes.
 ## What's proved
 These hold for any stream and any settings.
 - The window is an unbroken run of the newest values, and the latest is always in it. Its count and
-  sum are exactly theirs, and `mean()` divides the one by the other in floating point.
+  sum are exactly theirs.
 - Values are dropped only by the cuts that `add` returns. Each cut has the exact positions, counts
   and sums of the two sides of a boundary that failed the test.
 - When `add` returns, every boundary passes the test.
-- There are at most five buckets for each binary digit of the window's count.
+- The search for a boundary to cut finds the one that scores worst, or the older of two that tie.
+- Buckets hold 1, 2, 4, 8… values. There are four or five of each size below the largest, and at
+  most five for each binary digit of the window's count.
+- The window's `mean()` is within the bounds. Every `mean()`, a cut's too, is between the whole
+  numbers on either side of the exact mean. Both are said of those numbers as floats.
 - A value is refused exactly when it's outside the bounds, and then nothing changes.
-- `add` always ends, and doesn't overflow or panic before a stream has 2^63 values.
+- `add` always ends, and doesn't overflow or panic before a stream has 2^63 values. `Window.new` and
+  the calls that read a window or a run never do.
+
+Two proofs stop short, because the prover can't see inside `ln`, or the conversion to a float of a
+number that's beyond an Int.
+- **The test is the formula above,** to 13 digits, for runs of any length. A cut's gap is above both
+  the formula and the cut's own `threshold`, and no gap that's left is above the formula. This is
+  about the gap and the formula as floats (formula.stet), and leaves out equal bounds. It assumes
+  that the logarithm is from 1 to 100, that the range is from 1 to 1e20, and that the gap is at most
+  1e20.
+- **A `mean()` is right to 14 digits,** if its sum fits in an Int.
 
 ## What's only tested
-- That the test, which is worked out in floating point, is the formula above. It's compared with
-  thresholds worked out to 40 digits, and with a slow ADWIN that keeps every value.
-- That a cut falls at the worst of the failing boundaries, and that the buckets have just the sizes
-  described. Both are compared with that slow version.
-- That a constant stream and a fair coin aren't cut, and that a coin that changes is noticed soon.
-  The chance of a false cut is the paper's result, and isn't proved here.
+- Those assumptions, at the extremes of the settings, counts and sums, and on generated ones.
+- That the test's rounding is within 1e-14 of the range. It's judged by the exact gap, just where a
+  boundary begins to fail, for counts up to 2^62 and for bounds as wide as an Int. Some thresholds
+  are also compared with ones worked out to 40 digits.
+- That a `mean()` is as accurate when its sum is beyond an Int.
+- That `add` as a whole makes the same cuts as a slow ADWIN that keeps every value, on streams of up
+  to 2,000 values.
+- That a constant stream and a fair coin aren't cut, nor a window with equal bounds, and that a coin
+  that changes is noticed soon. The chance of a false cut is the paper's result, and isn't proved
+  here.
+- This page's example, and its table of shifts. Scripts in test/ read them from here and run them.
+
+The time and the memory above were measured by hand, and nothing checks them.
