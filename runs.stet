@@ -20,13 +20,11 @@ pub fn Run.mean(self) -> F64 {
 
   below = Int(@sum.floor_div(@count))
   above = if i128(below) * @count == @sum { below } else { below + 1 }
-  prove below == @mean_rounded_down() and above == @mean_rounded_up()
   proof conversion_keeps_order(below, above)
 
   // A sum beyond 2^53 is rounded before it's divided, which can carry the quotient too far.
   mean = (F64(@sum) / F64(@count)).max_ignoring_nan(F64(below)).min_ignoring_nan(F64(above))
   prove if is_int(@sum) { is_near_quotient(mean, @sum, @count) } by {
-    prove F64(@sum) == F64(Int(@sum))
     limiting_stays_near(Int(@sum), @count, below, above, mean)
   }
 

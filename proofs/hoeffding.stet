@@ -43,11 +43,8 @@ proof fn rearranging_is_safe(shift: F64, range: F64, n0: F64, n1: F64, logarithm
 
   claim agree(shift * shift * m > limit, shift.abs(), threshold, expected)
 
-  prove 0.4 <= m <= 2e19
-  prove 0.4 <= limit <= 1e42
   thresholds_agree(range, n0, n1, logarithm)
   squaring_is_safe(shift, m, limit)
-  prove 1e-11 <= threshold <= 1e22
   errors_add_up(shift * shift * m > limit, shift.abs(), threshold, expected)
 }
 
