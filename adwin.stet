@@ -80,6 +80,7 @@ pub fn Window.add(edit self, value: Int) -> ignorable List<Cut> fails OutOfBound
 
   claim terminates
   claim never panics except [buckets.stream_is_too_long]
+  claim before buckets.stream_is_too_long() { (old self).stream().size == Int.max_value() }
 
   if not (@test.low <= value <= @test.high) {
     fail OutOfBounds { value, low: @test.low, high: @test.high }
