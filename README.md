@@ -80,6 +80,7 @@ These hold for any stream and any settings.
 - Values are dropped only by the cuts that `add` returns. Each cut has the exact positions, counts
   and sums of the two sides of a boundary that failed the test.
 - When `add` returns, every boundary passes the test.
+- A window whose bounds are equal is never cut.
 - The search for a boundary to cut finds the one that scores worst, or the older of two that tie.
 - Buckets hold 1, 2, 4, 8… values. There are four or five of each size below the largest, and at
   most five for each binary digit of the window's count.
@@ -106,9 +107,8 @@ number that's beyond an Int.
 - That a `mean()` is as accurate when its sum is beyond an Int.
 - That `add` as a whole makes the same cuts as a slow ADWIN that keeps every value, on streams of up
   to 2,000 values.
-- That a constant stream and a fair coin aren't cut, nor a window with equal bounds, and that a coin
-  that changes is noticed soon. The chance of a false cut is the paper's result, and isn't proved
-  here.
+- That a constant stream and a fair coin aren't cut, and that a coin that changes is noticed soon.
+  The chance of a false cut is the paper's result, and isn't proved here.
 - This page's example, and its table of shifts. Scripts in test/ read them from here and run them.
 
 The time and the memory above were measured by hand, and nothing checks them.

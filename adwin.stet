@@ -78,6 +78,9 @@ pub fn Window.add(edit self, value: Int) -> ignorable List<Cut> fails OutOfBound
 
   claim every boundary in 1..@buckets.size() { is_within_threshold(@test, @buckets, boundary) }
 
+  // The formula's claims leave out equal bounds, where every value is the same.
+  claim if succeeds and @test.low == @test.high { result.is_empty() }
+
   claim terminates
   claim never panics except [buckets.stream_is_too_long]
   claim before buckets.stream_is_too_long() { (old self).stream().size == Int.max_value() }
@@ -90,9 +93,12 @@ pub fn Window.add(edit self, value: Int) -> ignorable List<Cut> fails OutOfBound
 
   var cuts = List<Cut>()
   while worst_boundary(@test, @buckets) is some(boundary) {
+    invariant @test.low < @test.high or cuts.is_empty()
     decreases @buckets.size()
 
     (dropped, kept) = @buckets.sides(boundary)
+    proof sum_is_in_bounds(dropped, @test, @buckets.stream)
+    proof sum_is_in_bounds(kept, @test, @buckets.stream)
     cuts.push(Cut { dropped, kept, threshold: @test.threshold(dropped, kept) })
     @buckets.drop_before(boundary)
   }
@@ -248,6 +254,12 @@ spec fn is_within_threshold(test: Test, buckets: Buckets, boundary: Int) -> Bool
   (older, newer) = buckets.sides(boundary)
   not formula.applies(test, older, newer)
     or formula.is_at_most(formula.gap(test, older, newer), formula.threshold(test, older, newer))
+}
+
+proof fn sum_is_in_bounds(run: Run, test: Test, stream: [Int]) {
+  require run.describes(stream), every value in stream { test.low <= value <= test.high }
+
+  claim test.low * run.count <= run.sum <= test.high * run.count
 }
 
 // The cuts, one after another, move the start of a window from `from` to `to`.

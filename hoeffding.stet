@@ -27,6 +27,11 @@ pub fn Test.rejects(self, older: Run, newer: Run) -> Bool {
     formula.is_above(gap, @threshold(older, newer))
   }
 
+  // Between equal bounds there's no gap.
+  claim if @low == @high and older.sum == @low * older.count and newer.sum == @low * newer.count {
+    not result
+  }
+
   proof follows_formula(self, older, newer)
   @score(older, newer) > @limit(i128(older.count) + newer.count)
 }
