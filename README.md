@@ -56,8 +56,9 @@ newer, it fails if their means are further apart than
 
     (high - low) * sqrt((1/n0 + 1/n1) / 2 * ln(4 * (n0 + n1) / (1 - confidence)))
 
-All that's older than the worst failing boundary is dropped, and the rest is tested again. A cut can
-only fall between buckets, so it may be a little before or after the real change.
+The worst failing boundary is the one whose gap is the greatest multiple of that threshold. All
+that's older than it is dropped, and the rest is tested again. A cut can only fall between buckets,
+so it may be a little before or after the real change.
 
 - **The confidence is 1 minus the `delta` of the paper** and of other libraries, so their 0.002 is
   0.998 here. By the paper's theorem, if the values are independent and their mean is steady, the
@@ -81,7 +82,6 @@ These hold for any stream and any settings.
   and sums of the two sides of a boundary that failed the test.
 - When `add` returns, every boundary passes the test.
 - A window whose bounds are equal is never cut.
-- The search for a boundary to cut finds the one that scores worst, or the older of two that tie.
 - Buckets hold 1, 2, 4, 8… values. There are four or five of each size below the largest, and at
   most five for each binary digit of the window's count.
 - The window's `mean()` is within the bounds. Every `mean()`, a cut's too, is between the whole
@@ -93,10 +93,10 @@ These hold for any stream and any settings.
 Two proofs stop short, because the prover can't see inside `ln`, or the conversion to a float of a
 number that's beyond an Int.
 - **The test is the formula above,** to 13 digits, for runs of any length. A cut's gap is above both
-  the formula and the cut's own `threshold`, and no gap that's left is above the formula. This is
-  about the gap and the formula as floats (formula.stet), and leaves out equal bounds. It assumes
-  that the logarithm is from 1 to 100, that the range is from 1 to 1e20, and that the gap is at most
-  1e20.
+  the formula and the cut's own `threshold`, each cut is at the worst failing boundary, and no gap
+  that's left is above the formula. This is about the gap and the formula as floats (formula.stet),
+  for bounds that differ. It assumes that the logarithm is from 1 to 100, that the range is from 1
+  to 1e20, and that the gap is at most 1e20.
 - **A `mean()` is right to 14 digits,** if its sum fits in an Int.
 
 ## What's only tested

@@ -78,6 +78,9 @@ pub fn Window.add(edit self, value: Int) -> ignorable List<Cut> fails OutOfBound
 
   claim every boundary in 1..@buckets.size() { is_within_threshold(@test, @buckets, boundary) }
 
+  // Each cut falls at the boundary that fails by the most.
+  claim before Buckets.drop_before(held, boundary) { fails_by_most(old @test, held, boundary) }
+
   // The formula's claims leave out equal bounds, where every value is the same.
   claim if succeeds and @test.low == @test.high { result.is_empty() }
 
@@ -116,6 +119,7 @@ fn worst_boundary(test: Test, buckets: Buckets) -> Int? {
   }
 
   claim if result is some(boundary) { is_worst(test, buckets, boundary, buckets.size()) }
+  claim if result is some(boundary) { fails_by_most(test, buckets, boundary) }
 
   limit = test.limit(buckets.count())
   var worst: Int? = none, score_to_beat = limit
@@ -137,6 +141,10 @@ fn worst_boundary(test: Test, buckets: Buckets) -> Int? {
     (older, newer) = buckets.sides(boundary)
     score = test.score(older, newer)
     if score > score_to_beat { (worst, score_to_beat) = (boundary, score) }
+  }
+
+  if worst is some(found) {
+    proof worst_fails_by_most(test, buckets, found)
   }
 
   worst
@@ -227,6 +235,30 @@ spec fn is_worst(test: Test, buckets: Buckets, worst: Int, end: Int) -> Bool {
 spec fn score_at(test: Test, buckets: Buckets, boundary: Int) -> F64 {
   if not (0 < boundary < buckets.size()) { return 0.0 }
   test.score(buckets.sides(boundary).0, buckets.sides(boundary).1)
+}
+
+// By README.md's formula, no other failing boundary's gap is a greater multiple of its threshold.
+spec fn fails_by_most(test: Test, buckets: Buckets, worst: Int) -> Bool {
+  0 < worst < buckets.size() and every other in 1..buckets.size() {
+    passes(test, buckets, other)
+      or formula.is_no_worse(test, buckets.sides(other), buckets.sides(worst))
+  }
+}
+
+proof fn worst_fails_by_most(test: Test, buckets: Buckets, worst: Int) {
+  require 0 < worst < buckets.size(), not passes(test, buckets, worst)
+  require is_worst(test, buckets, worst, buckets.size())
+
+  claim fails_by_most(test, buckets, worst)
+
+  prove every other in 1..buckets.size() {
+    passes(test, buckets, other)
+      or formula.is_no_worse(test, buckets.sides(other), buckets.sides(worst))
+  } by {
+    if not passes(test, buckets, other) {
+      hoeffding.ranks_as_formula(test, buckets.sides(other), buckets.sides(worst))
+    }
+  }
 }
 
 // The cut's two sides are exact, they meet, the newer one reaches the end of the stream, and the

@@ -20,6 +20,17 @@ pub spec fn threshold(test: Test, older: Run, newer: Run) -> F64 {
   range(test) * ((1.0 / n0 + 1.0 / n1) / 2.0 * logarithm(test, older, newer)).sqrt()
 }
 
+// How many times its threshold a gap is. The worst boundary is the one where this is greatest.
+pub spec fn excess(test: Test, older: Run, newer: Run) -> F64 {
+  gap(test, older, newer) / threshold(test, older, newer)
+}
+
+// Compares two boundaries, each given as its older and its newer side.
+pub spec fn is_no_worse(test: Test, a: (Run, Run), b: (Run, Run)) -> Bool {
+  not (applies(test, a.0, a.1) and applies(test, b.0, b.1))
+    or is_at_most(excess(test, a.0, a.1), excess(test, b.0, b.1))
+}
+
 pub spec fn range(test: Test) -> F64 { F64(i128(test.high) - test.low) }
 
 pub spec fn logarithm(test: Test, older: Run, newer: Run) -> F64 {
