@@ -9,6 +9,9 @@
   window "drops its older part", so a cut here drops all that's older than the boundary that failed.
 - **Who keeps the record of cuts?** The caller does: `add` returns each cut as it's made. A list
   inside the window would grow without limit.
+- **Should an exact tie always go to the older boundary?** SPEC.md doesn't say. If two fail by just
+  as much, the cut usually falls at the older, which drops less, but rounding can choose the newer.
+  Either cut is justified. To always choose the older would take arithmetic far wider than an i128.
 
 ## Rules that must always hold
 1. The window is an unbroken run of my newest values, and the latest is always in it.
@@ -21,5 +24,4 @@
 7. The mean that I'm given is never outside my bounds, and is the exact mean but for rounding.
 
 ## Other rules
-- If two boundaries fail by exactly as much, the cut falls at the older one.
 - The two bounds may be equal. Such a window is never cut.

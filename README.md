@@ -43,6 +43,7 @@ store its cuts, so keep the ones that you want.
 Counts and sums are exact, but means and thresholds are floats.
 - A `mean()` is right to 14 digits. It's never outside the bounds, once they're converted to floats.
 - The test rounds too, so a gap within `1e-14 * (high - low)` of its threshold may go either way.
+  So may the choice between two boundaries that fail by the same amount, or very nearly.
 - The test measures each mean from `low`. So if the bounds are close together and far from zero, it
   can see a gap that the two `mean()`s are too coarse to show. Use the sums there.
 

@@ -110,7 +110,8 @@ pub fn Window.add(edit self, value: Int) -> ignorable List<Cut> fails OutOfBound
 }
 
 // Returns the boundary that fails the test by the most, since it's the likeliest place of the
-// change, or none if they all pass. A tie goes to the older one, which drops less.
+// change, or none if they all pass. Of two with the same score it's the older, which drops less.
+// But scores are rounded, so two that would tie exactly may differ.
 fn worst_boundary(test: Test, buckets: Buckets) -> Int? {
   claim if result is some(boundary) {
     0 < boundary < buckets.size() and not passes(test, buckets, boundary)

@@ -93,8 +93,19 @@ fn worst_boundary_of(values: [Int]) -> Int? {
   worst_boundary(Test { low: 0, high: 0, confidence: 0.5 }, buckets)
 }
 
-test "the worst boundary is chosen, and the older of two that tie" {
+test "the worst boundary is chosen, and the older of two with the same score" {
   expect worst_boundary_of([0, 49, 100]) == 2
   expect worst_boundary_of([0, 50, 100]) == 1
   expect worst_boundary_of([50, 50, 50]) is none
+}
+
+// After 6 values and after 10, the sides have the same lengths and the gap is exactly 116/15. But
+// the two gaps are rounded differently. NOTES.md asks whether that matters.
+test "rounding can give an exact tie to the newer boundary" {
+  var window = Window.new(0, 10, 0.1)
+  for value in [0, 0, 0, 0, 0, 1, 8, 9, 0, 3, 9, 10, 10, 10, 10] {
+    expect window.add(value).is_empty()
+  }
+
+  expect window.add(10).map(cut => cut.kept) == [Run { start: 10, count: 6, sum: 59 }]
 }
