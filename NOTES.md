@@ -4,7 +4,9 @@
 - **Which of ADWIN's two tests is meant?** The paper (Bifet and Gavaldà, 2007) has one from
   Hoeffding's bound, which needs only the values' range, and a quicker one that approximates by
   their variance. SPEC.md speaks of bounded values and a chosen confidence, so this is the first.
-  It's slow to notice a shift that's small beside the range.
+  It's slow to notice a shift that's small beside the range, and may never do so. An error rate that
+  doubles from 1% to 2% after 100,000 requests usually isn't cut. The second suits such rare events,
+  but its confidence is only approximate.
 - **How much goes in a cut?** The paper drops one bucket and tests again. SPEC.md says that the
   window "drops its older part", so a cut here drops all that's older than the boundary that failed.
 - **Who keeps the record of cuts?** The caller does: `add` returns each cut as it's made. A list

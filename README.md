@@ -72,7 +72,11 @@ so it may be a little before or after the real change.
 |-|-:|-:|-:|-:|-:|
 | is cut after this many values | 43 | 268 | 1,133 | 4,367 | 121,363 |
 
-An `add` takes about a microsecond. A window of 50 million values has about 100 buckets, which take
+A small shift may never be cut, since only so many values came before it to show the old mean. After
+1,000 steady values, that's any shift under 9% of the range. After 100,000 it's 1%, and after a
+million it's 0.3%. The mean then only drifts toward the new level, as new values outnumber the old.
+
+An `add` takes a microsecond or two. A window of 50 million values has about 100 buckets, which take
 a few kilobytes.
 
 ## What's proved
@@ -112,4 +116,5 @@ number that's beyond an Int.
   The chance of a false cut is the paper's result, and isn't proved here.
 - This page's example, and its table of shifts. Scripts in test/ read them from here and run them.
 
-The time and the memory above were measured by hand, and nothing checks them.
+The time and the memory above were measured by hand, and nothing checks them. The shifts that are
+never cut were worked out from the formula, and only the one after 1,000 values is tested.

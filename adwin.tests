@@ -73,6 +73,18 @@ test "a higher confidence waits for more evidence" {
   expect window.add_times(80, wait - 1).is_empty() and window.add(80).size == 1
 }
 
+// With 1000 older values, the threshold is least after about 17,000 newer ones, where it's 9.6.
+// From there on it grows.
+test "a shift that's too small for the values before it isn't cut, and the mean only drifts to it" {
+  var window = Window.new(0, 100)
+  expect window.add_times(0, 1000).is_empty()
+
+  var larger = copy window
+  expect larger.add_times(10, 19_000).size == 1
+
+  expect window.add_times(9, 19_000).is_empty() and window.mean() == 8.55
+}
+
 // The second boundary passes in the long window, and fails in the short one that the first cut
 // left.
 test "one value can cause two cuts" {
