@@ -14,6 +14,9 @@
 - **Should an exact tie always go to the older boundary?** SPEC.md doesn't say. If two fail by just
   as much, the cut usually falls at the older, which drops less, but rounding can choose the newer.
   Either cut is justified. To always choose the older would take arithmetic far wider than an i128.
+- **Does it have to work under `must not panic`?** SPEC.md doesn't say, and today it doesn't. `add`
+  would need a second failure, for a stream of 2^63 values, and the facts that the buckets' guards
+  rest on would have to be repeated in a `where`.
 
 ## Rules that must always hold
 1. The window is an unbroken run of my newest values, and the latest is always in it.

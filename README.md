@@ -48,7 +48,9 @@ Counts and sums are exact, but means and thresholds are floats.
   can see a gap that the two `mean()`s are too coarse to show. Use the sums there.
 
 No call panics, except an `add` that would be the stream's 2^63rd value. That's the one `panic` that
-`stet add` reports.
+`stet add` reports. Even so, a module that says `must not panic` can't add to a window or read its
+numbers, since that line refuses the `panic`, and guards that rest on this package's claims. Write
+`must only panic explicitly` there. A function that only reads a window can `claim never panics`.
 
 ## When it cuts
 Values are kept in buckets of 1, 2, 4, 8… values, with at most five of each size. After each `add`,
