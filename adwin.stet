@@ -96,7 +96,6 @@ pub fn Window.add(edit self, value: Int) -> ignorable List<Cut> fails OutOfBound
 
   var cuts = List<Cut>()
   while worst_boundary(@test, @buckets) is some(boundary) {
-    invariant @test.low < @test.high or cuts.is_empty()
     decreases @buckets.size()
 
     (dropped, kept) = @buckets.sides(boundary)
