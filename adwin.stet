@@ -10,6 +10,7 @@ import ./buckets { Buckets }
 import ./formula
 import ./hoeffding { Test }
 import ./runs
+import ./spreads
 
 pub type Window { test: Test, buckets: Buckets }
   // No failing boundary is overlooked.
@@ -19,6 +20,10 @@ pub type Window { test: Test, buckets: Buckets }
 
 // A part of the stream, with its `start`, `count`, `sum` and `mean()`.
 pub type Run = runs.Run
+
+// The `lowest` and the `highest` of some values, and their standard `deviation`, dividing by the
+// count.
+pub type Spread = spreads.Spread
 
 // The record of one cut: the two sides of the boundary that failed, as they were at the time. Their
 // exact means were further apart than `threshold`, give or take rounding.
@@ -168,6 +173,14 @@ pub fn Window.mean(self) -> F64? {
   proof runs.conversion_keeps_order(@test.low, whole.mean_rounded_down())
   proof runs.conversion_keeps_order(whole.mean_rounded_up(), @test.high)
   whole.mean()
+}
+
+// The spread of the values in the window, or none before the first is added.
+pub fn Window.spread(self) -> Spread? {
+  claim (result is none) == (@count() == 0)
+  claim never panics
+
+  if @buckets.size() == 0 { none } else { @buckets.spread(0, @buckets.size()) }
 }
 
 // The number of values in the window.

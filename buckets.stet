@@ -1,9 +1,11 @@
 // Summarizes the newest values of a stream in buckets that grow larger with age.
 //
 // A bucket is stored as the marks at its two ends. So the count and the sum between any two marks
-// take one subtraction each, and removing a mark merges the buckets on either side of it.
+// take one subtraction each, and removing a mark merges the buckets on either side of it. A lowest
+// or a highest value can't be subtracted, so each bucket has a tally for its spread as well.
 
 import ./runs { Run }
+import ./spreads { Spread, Tally }
 
 // Each bucket holds a power of two values, and at most this many buckets hold the same number. It's
 // the M of the ADWIN paper, with the value that its authors used.
@@ -14,10 +16,15 @@ const max_per_width = 5
 type Mark { position: Int, sum: i128 }
   where position >= 0, i128(position) * Int.min_value() <= sum <= i128(position) * Int.max_value()
 
-// Bucket i lies between marks i and i + 1, and bucket 0 is the oldest. `stream` is every value that
-// was ever pushed, and takes no memory.
-pub type Buckets { marks: List<Mark>, pub readonly stream: ProofOnly<List<Int>> }
+// Bucket i lies between marks i and i + 1 and has tally i, and bucket 0 is the oldest. `stream` is
+// every value that was ever pushed, and takes no memory.
+pub type Buckets {
+  marks: List<Mark>,
+  tallies: List<Tally>,
+  pub readonly stream: ProofOnly<List<Int>>,
+}
   claim are_exact(@marks, @stream)
+  claim are_tallied(@marks, @tallies, @stream)
   claim @marks.size > 1 or @stream.size == 0
   claim sums_fit(@marks)
   claim widen_with_age(@marks)
@@ -27,7 +34,7 @@ pub type Buckets { marks: List<Mark>, pub readonly stream: ProofOnly<List<Int>> 
 pub fn Buckets.new() -> Buckets {
   claim result.stream.size == 0 and result.size() == 0
 
-  Buckets { marks: [Mark { position: 0, sum: 0 }], stream: proof_only([]) }
+  Buckets { marks: [Mark { position: 0, sum: 0 }], tallies: [], stream: proof_only([]) }
 }
 
 // The number of buckets.
@@ -86,6 +93,15 @@ pub fn Buckets.sides(self, boundary: Int) -> (Run, Run) {
   (between(@marks[0], @marks[boundary]), between(@marks[boundary], @marks[@size()]))
 }
 
+// The spread of the values in the buckets from `from` up to, but not including, `to`.
+pub fn Buckets.spread(self, from: Int, to: Int) -> Spread {
+  require 0 <= from < to <= @size()
+
+  var tally = @tallies[from]
+  for bucket in from + 1..to { tally = tally.merge(@tallies[bucket]) }
+  tally.spread(between(@marks[from], @marks[to]))
+}
+
 fn between(from: Mark, to: Mark) -> Run {
   proved require from.position < to.position
   proved require can_be_sum(to.sum - from.sum, to.position - from.position)
@@ -102,12 +118,14 @@ pub fn Buckets.push(edit self, value: Int) {
   last = @marks[@size()]
   position = last.position.checked_add(1) else stream_is_too_long()
   @marks.push(Mark { position, sum: last.sum + value })
+  @tallies.push(Tally.of(value))
   @stream = proof_only(@stream + [value])
 
   var newest = @marks.size - 2
   while is_crowded(@marks, newest) {
     invariant 0 <= newest < @marks.size - 1
     invariant are_exact(@marks, @stream) and @marks[0] == old @marks[0]
+    invariant are_tallied(@marks, @tallies, @stream)
     invariant widen_with_age(@marks) and widen_slowly(@marks)
     invariant every bucket in 0..@marks.size - 1 {
       bucket == newest or not is_crowded(@marks, bucket)
@@ -117,6 +135,8 @@ pub fn Buckets.push(edit self, value: Int) {
 
     newest -= max_per_width
     @marks.remove(newest + 1)
+    newer = @tallies.remove(newest + 1)
+    @tallies[newest] = @tallies[newest].merge(newer)
   }
 }
 
@@ -146,6 +166,7 @@ pub fn Buckets.drop_before(edit self, boundary: Int) {
   claim @size() == (old self).size() - boundary
 
   @marks.remove_range(0, boundary)
+  @tallies.remove_range(0, boundary)
 }
 
 // The marks are in order, each has the right sum, and the last is at the end of the stream.
@@ -158,6 +179,14 @@ spec fn are_exact(marks: [Mark], stream: [Int]) -> Bool {
     and every mark in marks {
       0 <= mark.position <= stream.size and mark.sum == stream[..mark.position].sum()
     }
+}
+
+// Each bucket's tally is of just the values in it.
+spec fn are_tallied(marks: [Mark], tallies: [Tally], stream: [Int]) -> Bool {
+  tallies.size == marks.size - 1 and every bucket, tally in tallies {
+    (from, to) = (marks[bucket].position, marks[bucket + 1].position)
+    0 <= from < to <= stream.size and tally.describes(stream[from..to])
+  }
 }
 
 // No sum is larger than its count allows, which is why none can overflow.

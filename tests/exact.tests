@@ -16,3 +16,10 @@ pub fn exact_mean(run: Run) -> F64 {
   Integer.from_i128(run.sum).divide_to_float(Integer.from_int(run.count))
     else panic("a mean is less than 2^64")
 }
+
+// The standard deviation of values that have this count, sum and sum of squares. Only the variance
+// and its root are rounded.
+pub fn exact_deviation(count: Int, sum: i128, squares: Integer) -> F64 {
+  scaled = squares.mul_int(count).sub(Integer.from_i128(sum).pow(2))
+  (scaled.divide_to_float(Integer.from_int(count).pow(2)) else panic("it's less than 2^128")).sqrt()
+}

@@ -1,0 +1,52 @@
+// How widely some values vary.
+//
+// All that's stored is exact, and the deviation is only rounded as it's read. So no error builds
+// up, and none is left behind by a value that has gone.
+
+import ./runs { Run }
+import ./wide { Wide }
+
+// `deviation` is the standard deviation, dividing by the count.
+pub data Spread { lowest: Int, highest: Int, deviation: F64 }
+
+// What it takes to find the spread of one or more values, besides their count and their sum.
+// `squares` is the sum of their squares.
+pub type Tally { lowest: Int, highest: Int, squares: Wide }
+
+pub fn Tally.of(value: Int) -> Tally {
+  claim result.describes([value])
+
+  Tally { lowest: value, highest: value, squares: wide.product(value, value) }
+}
+
+pub fn Tally.merge(self, other: Tally) -> Tally {
+  proved require wide.fits(@squares.value() + other.squares.value())
+
+  Tally {
+    lowest: min(@lowest, other.lowest),
+    highest: max(@highest, other.highest),
+    squares: @squares.plus(other.squares),
+  }
+}
+
+// `run` has the count and the sum of the same values.
+pub fn Tally.spread(self, run: Run) -> Spread {
+  Spread { lowest: @lowest, highest: @highest, deviation: deviation(run, @squares) }
+}
+
+// The variance is the mean squared distance from any center, less the square of the mean's own
+// distance from it. From zero, that subtraction could cancel every digit. But no value is nearer to
+// the mean than the nearest whole number is, so from there it takes away at most half.
+fn deviation(run: Run, squares: Wide) -> F64 {
+  center = Int((run.sum + run.count / 2).floor_div(run.count))
+  remainder = run.sum - i128(center) * run.count
+  squared_distances = wide.distance(squares, wide.product(run.sum + remainder, center))
+  offset = F64(remainder) / F64(run.count)
+  (squared_distances / F64(run.count) - offset * offset).sqrt()
+}
+
+pub spec fn Tally.describes(self, values: [Int]) -> Bool {
+  values.min() == @lowest
+    and values.max() == @highest
+    and @squares.value() == values.sum(v => v * v)
+}
