@@ -29,6 +29,10 @@ pub type Spread = spreads.Spread
 // exact means were further apart than `threshold`, give or take rounding.
 pub data Cut { dropped: Run, kept: Run, threshold: F64 }
 
+// A cut's record, with the spread of each side. These aren't fields of Cut, since programs that
+// build one, compare it or take it apart would break.
+pub data DetailedCut { cut: Cut, dropped_spread: Spread, kept_spread: Spread }
+
 pub type BadSetting = low_above_high | confidence_out_of_range
 
 BadSetting is Shown {
@@ -93,20 +97,59 @@ pub fn Window.add(edit self, value: Int) -> ignorable List<Cut> fails OutOfBound
   claim never panics except [buckets.stream_is_too_long]
   claim before buckets.stream_is_too_long() { (old self).stream().size == Int.max_value() }
 
+  @add_with_spreads(value).map(detailed => detailed.cut)
+}
+
+// Does just what `add` does, and returns each cut with the spreads of its two sides.
+pub fn Window.add_with_spreads(edit self, value: Int) -> ignorable List<DetailedCut>
+    fails OutOfBounds {
+  claim succeeds == (@test.low <= value <= @test.high)
+  claim if fails { identical(self, old self) }
+  claim identical(@test, old @test)
+  claim if succeeds { @stream() == (old self).stream() + [value] and @count() >= 1 }
+
+  // The cuts account for all that was dropped, and each was called for.
+  claim if succeeds { lead_from_to(records(result), (old self).start(), @start()) }
+  claim if succeeds {
+    every cut in records(result) { is_justified(cut, @test, @stream()) }
+  }
+
+  // By README.md's formula, each cut's gap was too large, and no gap that's left is.
+  claim if succeeds {
+    every cut in records(result) { exceeds_threshold(cut, @test) }
+  }
+
+  claim every boundary in 1..@buckets.size() { is_within_threshold(@test, @buckets, boundary) }
+
+  // Each cut falls at the boundary that fails by the most.
+  claim before Buckets.drop_before(held, boundary) { fails_by_most(old @test, held, boundary) }
+
+  // The formula's claims leave out equal bounds, where every value is the same.
+  claim if succeeds and @test.low == @test.high { result.is_empty() }
+
+  claim terminates
+  claim never panics except [buckets.stream_is_too_long]
+  claim before buckets.stream_is_too_long() { (old self).stream().size == Int.max_value() }
+
   if not (@test.low <= value <= @test.high) {
     fail OutOfBounds { value, low: @test.low, high: @test.high }
   }
 
   @buckets.push(value)
 
-  var cuts = List<Cut>()
+  var cuts = List<DetailedCut>()
   while worst_boundary(@test, @buckets) is some(boundary) {
     decreases @buckets.size()
 
     (dropped, kept) = @buckets.sides(boundary)
     proof sum_is_in_bounds(dropped, @test, @buckets.stream)
     proof sum_is_in_bounds(kept, @test, @buckets.stream)
-    cuts.push(Cut { dropped, kept, threshold: @test.threshold(dropped, kept) })
+    cuts.push(DetailedCut {
+      cut: Cut { dropped, kept, threshold: @test.threshold(dropped, kept) },
+      dropped_spread: @buckets.spread(0, boundary),
+      kept_spread: @buckets.spread(boundary, @buckets.size()),
+    })
+
     @buckets.drop_before(boundary)
   }
 
@@ -228,6 +271,8 @@ pub fn Window.bucket_count(self) -> Int {
 
 // Every value that the window has accepted, in order. It's only for claims, and isn't stored.
 pub spec fn Window.stream(self) -> [Int] { @buckets.stream }
+
+spec fn records(cuts: [DetailedCut]) -> [Cut] { cuts.map(detailed => detailed.cut) }
 
 spec fn passes(test: Test, buckets: Buckets, boundary: Int) -> Bool {
   0 < boundary < buckets.size()

@@ -1,6 +1,7 @@
 // The spreads that a user is shown.
 
-import adwin { Spread, Window }
+import adwin { Cut, Run, Spread, Window }
+import ./feeding { cuts_from, in_turn }
 
 test "a window gives the spread of its values, and a refused one leaves no trace" {
   var window = Window.new(0, 100)
@@ -26,4 +27,30 @@ test "the largest values leave no trace once they're dropped" {
   for i in 0..1000 { window.add(least + i % 7) }
   for _ in 0..100 { window.add(most - 1) }
   expect window.spread() == Spread { lowest: most - 1, highest: most - 1, deviation: 0.0 }
+}
+
+test "a cut gives the spread of each side, as it was then" {
+  var window = Window.new(0, 100)
+  [(added, only)] = cuts_from(edit window, in_turn([0, 40], 1000) + in_turn([79, 81], 500))
+    else panic("there should be one cut")
+
+  expect added == 1021 and only.cut.kept.start == 1000 and only.cut.kept.count == 21
+  expect only.cut.threshold.is_near(59.430_949, 1e-6)
+  expect only.dropped_spread == Spread { lowest: 0, highest: 40, deviation: 20.0 }
+  expect only.kept_spread.lowest == 79 and only.kept_spread.highest == 81
+  expect only.kept_spread.deviation.is_near(0.998_866, 1e-6)
+  expect window.count() == 500
+  expect window.spread() == Spread { lowest: 79, highest: 81, deviation: 1.0 }
+}
+
+test "a program that knows nothing of spreads can still take apart, build, compare and print a cut" {
+  var window = Window.new(0, 100)
+  for value in in_turn([20], 1000) + in_turn([80], 20) { window.add(value) }
+
+  [cut] = window.add(80) else panic("there should be one cut")
+  Cut { dropped, kept, threshold } = cut
+  Run { start, count, sum } = kept
+  expect cut == Cut { dropped, kept: Run { start, count, sum }, threshold }
+  expect "{cut}" == "Cut \{ dropped: {dropped}, kept: {kept}, threshold: {threshold} }"
+  expect "{kept}" == "Run \{ start: 1000, count: 21, sum: 1680 }"
 }
