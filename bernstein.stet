@@ -1,0 +1,47 @@
+// The spread test, which judges a gap by the window's own values and knows nothing of the bounds.
+// With r for their range, s for their deviation and n for their count, a boundary fails if
+//
+//     |older mean - newer mean| > min(r * sqrt(k / 2), s * sqrt(2 * k) + 2 * r * k / 3)
+//
+// where k = (1/older count + 1/newer count) * ln(4n / (1 - confidence)). The first is Hoeffding's
+// bound, and the second is Bernstein's.
+
+import ./runs { Run }
+import ./spreads { Spread }
+import ./wide
+
+// The parts of the formula that are the same at every boundary of one window.
+pub data Test { range: F64, deviation: F64, logarithm: F64 }
+
+// The test for a window of `count` values that have this spread.
+pub fn Test.new(count: Int, spread: Spread, confidence: F64) -> Test {
+  Test {
+    range: F64(i128(spread.highest) - spread.lowest),
+    deviation: spread.deviation,
+    logarithm: (4.0 * F64(count) / (1.0 - confidence)).ln(),
+  }
+}
+
+// The highest score that passes.
+pub const limit = 1.0
+
+// How many times its threshold the gap between the runs' means is.
+pub fn Test.score(self, older: Run, newer: Run) -> F64 {
+  // If the values are all equal, the gap and the threshold are both 0.
+  if @range == 0.0 { return 0.0 }
+  gap(older, newer) / @threshold(older, newer)
+}
+
+// The largest gap between the runs' means that passes, in the units of the values.
+pub fn Test.threshold(self, older: Run, newer: Run) -> F64 {
+  k = (1.0 / F64(older.count) + 1.0 / F64(newer.count)) * @logarithm
+  min(@range * (k / 2.0).sqrt(), @deviation * (2.0 * k).sqrt() + 2.0 * @range * k / 3.0)
+}
+
+// The means are subtracted as exact fractions. In a long window a threshold can be so small beside
+// the range that rounding the means would spoil the gap, even if they were measured from the lowest
+// value.
+fn gap(older: Run, newer: Run) -> F64 {
+  wide.distance(wide.product(older.sum, newer.count), wide.product(newer.sum, older.count))
+    / (F64(older.count) * F64(newer.count))
+}
