@@ -8,15 +8,19 @@ must only panic explicitly
 
 import ./buckets { Buckets }
 import ./formula
-import ./hoeffding { Test }
+import ./hoeffding
+import ./judge { Settings, Test }
 import ./runs
 import ./spreads
 
-pub type Window { test: Test, buckets: Buckets }
+pub type Window { settings: Settings, buckets: Buckets }
   // No failing boundary is overlooked.
-  claim all_pass(@test, @buckets)
-  claim every value in @buckets.stream { @test.low <= value <= @test.high }
-  claim @test.low <= @test.high and 0.0 < @test.confidence < 1.0
+  claim all_pass(@settings.test_of(@buckets.values()), @buckets)
+  claim every value in @buckets.stream { @settings.low <= value <= @settings.high }
+  claim @settings.low <= @settings.high and 0.0 < @settings.confidence < 1.0
+
+// What a shift is measured against: the `:bounds`, or the `:spread` of the window's own values.
+pub type TestKind = judge.TestKind
 
 // A part of the stream, with its `start`, `count`, `sum` and `mean()`.
 pub type Run = runs.Run
@@ -44,54 +48,60 @@ BadSetting is Shown {
   }
 }
 
-// The test's confidence rests on the bounds, so one stray value could otherwise cause a false cut.
+// The bounds test's confidence rests on the bounds, so one stray value could otherwise cause a
+// false cut.
 pub data OutOfBounds { value: Int, low: Int, high: Int }
 
 OutOfBounds is Shown {
   fn text(self) -> Text { "{@value} isn't between {@low} and {@high}" }
 }
 
-// Returns an empty window for values from `low` to `high`, inclusive. Tighter bounds or a lower
-// confidence make it notice a change sooner. The confidence is 1 minus the paper's delta.
-pub fn Window.new(low: Int, high: Int, confidence: F64 = 0.998) -> Window fails BadSetting {
+// Returns an empty window for values from `low` to `high`, inclusive. A lower confidence makes it
+// notice a change sooner, and so do tighter bounds under the bounds test. The confidence is 1 minus
+// the paper's delta. README.md says when to choose each test.
+pub fn Window.new(low: Int, high: Int, confidence: F64 = 0.998, test: TestKind = :bounds) -> Window
+    fails BadSetting {
   claim succeeds == (low <= high and 0.0 < confidence < 1.0)
   claim if succeeds {
-    result.stream().size == 0 and identical(result.test, Test { low, high, confidence })
+    result.stream().size == 0
+      and identical(result.settings, Settings { low, high, confidence, test })
   }
 
   claim never panics
 
   if low > high { fail :low_above_high }
   if not (0.0 < confidence < 1.0) { fail :confidence_out_of_range }
-  Window { test: Test { low, high, confidence }, buckets: Buckets.new() }
+  Window { settings: Settings { low, high, confidence, test }, buckets: Buckets.new() }
 }
 
 // Adds the stream's next value, and returns the cuts that it caused, in order. Usually there are
 // none. There can be several, since what's kept by one cut is tested again.
 pub fn Window.add(edit self, value: Int) -> ignorable List<Cut> fails OutOfBounds {
-  claim succeeds == (@test.low <= value <= @test.high)
+  claim succeeds == (@settings.low <= value <= @settings.high)
   claim if fails { identical(self, old self) }
-  claim identical(@test, old @test)
+  claim identical(@settings, old @settings)
   claim if succeeds { @stream() == (old self).stream() + [value] and @count() >= 1 }
 
   // The cuts account for all that was dropped, and each was called for.
   claim if succeeds { lead_from_to(result, (old self).start(), @start()) }
   claim if succeeds {
-    every cut in result { is_justified(cut, @test, @stream()) }
+    every cut in result { is_justified(cut, @settings, @stream()) }
   }
 
   // By README.md's formula, each cut's gap was too large, and no gap that's left is.
   claim if succeeds {
-    every cut in result { exceeds_threshold(cut, @test) }
+    every cut in result { exceeds_threshold(cut, @settings, @stream()) }
   }
 
-  claim every boundary in 1..@buckets.size() { is_within_threshold(@test, @buckets, boundary) }
+  claim every boundary in 1..@buckets.size() { is_within_threshold(@test(), @buckets, boundary) }
 
   // Each cut falls at the boundary that fails by the most.
-  claim before Buckets.drop_before(held, boundary) { fails_by_most(old @test, held, boundary) }
+  claim before Buckets.drop_before(held, boundary) {
+    fails_by_most((old @settings).test_of(held.values()), held, boundary)
+  }
 
   // The formula's claims leave out equal bounds, where every value is the same.
-  claim if succeeds and @test.low == @test.high { result.is_empty() }
+  claim if succeeds and @settings.low == @settings.high { result.is_empty() }
 
   claim terminates
   claim never panics except [buckets.stream_is_too_long]
@@ -103,57 +113,59 @@ pub fn Window.add(edit self, value: Int) -> ignorable List<Cut> fails OutOfBound
 // Does just what `add` does, and returns each cut with the spreads of its two sides.
 pub fn Window.add_with_spreads(edit self, value: Int) -> ignorable List<DetailedCut>
     fails OutOfBounds {
-  claim succeeds == (@test.low <= value <= @test.high)
+  claim succeeds == (@settings.low <= value <= @settings.high)
   claim if fails { identical(self, old self) }
-  claim identical(@test, old @test)
+  claim identical(@settings, old @settings)
   claim if succeeds { @stream() == (old self).stream() + [value] and @count() >= 1 }
 
   // The cuts account for all that was dropped, and each was called for.
   claim if succeeds { lead_from_to(records(result), (old self).start(), @start()) }
   claim if succeeds {
-    every cut in records(result) { is_justified(cut, @test, @stream()) }
+    every cut in records(result) { is_justified(cut, @settings, @stream()) }
   }
 
   // By README.md's formula, each cut's gap was too large, and no gap that's left is.
   claim if succeeds {
-    every cut in records(result) { exceeds_threshold(cut, @test) }
+    every cut in records(result) { exceeds_threshold(cut, @settings, @stream()) }
   }
 
-  claim every boundary in 1..@buckets.size() { is_within_threshold(@test, @buckets, boundary) }
+  claim every boundary in 1..@buckets.size() { is_within_threshold(@test(), @buckets, boundary) }
 
   // Each cut falls at the boundary that fails by the most.
-  claim before Buckets.drop_before(held, boundary) { fails_by_most(old @test, held, boundary) }
+  claim before Buckets.drop_before(held, boundary) {
+    fails_by_most((old @settings).test_of(held.values()), held, boundary)
+  }
 
   // The formula's claims leave out equal bounds, where every value is the same.
-  claim if succeeds and @test.low == @test.high { result.is_empty() }
+  claim if succeeds and @settings.low == @settings.high { result.is_empty() }
 
   claim terminates
   claim never panics except [buckets.stream_is_too_long]
   claim before buckets.stream_is_too_long() { (old self).stream().size == Int.max_value() }
 
-  if not (@test.low <= value <= @test.high) {
-    fail OutOfBounds { value, low: @test.low, high: @test.high }
+  if not (@settings.low <= value <= @settings.high) {
+    fail OutOfBounds { value, low: @settings.low, high: @settings.high }
   }
 
   @buckets.push(value)
 
   var cuts = List<DetailedCut>()
-  while worst_boundary(@test, @buckets) is some(boundary) {
+  loop {
     decreases @buckets.size()
 
+    test = @settings.test_for(@buckets)
+    boundary = worst_boundary(test, @buckets) else return cuts
     (dropped, kept) = @buckets.sides(boundary)
-    proof sum_is_in_bounds(dropped, @test, @buckets.stream)
-    proof sum_is_in_bounds(kept, @test, @buckets.stream)
+    proof sum_is_in_bounds(dropped, @settings, @buckets.stream)
+    proof sum_is_in_bounds(kept, @settings, @buckets.stream)
     cuts.push(DetailedCut {
-      cut: Cut { dropped, kept, threshold: @test.threshold(dropped, kept) },
+      cut: Cut { dropped, kept, threshold: test.threshold(dropped, kept) },
       dropped_spread: @buckets.spread(0, boundary),
       kept_spread: @buckets.spread(boundary, @buckets.size()),
     })
 
     @buckets.drop_before(boundary)
   }
-
-  cuts
 }
 
 // Returns the boundary that fails the test by the most, since it's the likeliest place of the
@@ -207,14 +219,14 @@ pub fn Window.mean(self) -> F64? {
   }
 
   // Rounding never takes it outside the bounds.
-  claim if result is some(mean) { F64(@test.low) <= mean <= F64(@test.high) }
+  claim if result is some(mean) { F64(@settings.low) <= mean <= F64(@settings.high) }
 
   claim never panics
 
   whole = try @buckets.whole()
-  prove @test.low * whole.count <= @sum() <= @test.high * whole.count
-  proof runs.conversion_keeps_order(@test.low, whole.mean_rounded_down())
-  proof runs.conversion_keeps_order(whole.mean_rounded_up(), @test.high)
+  prove @settings.low * whole.count <= @sum() <= @settings.high * whole.count
+  proof runs.conversion_keeps_order(@settings.low, whole.mean_rounded_down())
+  proof runs.conversion_keeps_order(whole.mean_rounded_up(), @settings.high)
   whole.mean()
 }
 
@@ -243,7 +255,7 @@ pub fn Window.sum(self) -> i128 {
   claim never panics
 
   // The exact mean is never outside the bounds.
-  claim @test.low * @count() <= result <= @test.high * @count()
+  claim @settings.low * @count() <= result <= @settings.high * @count()
 
   @buckets.sum()
 }
@@ -272,6 +284,8 @@ pub fn Window.bucket_count(self) -> Int {
 // Every value that the window has accepted, in order. It's only for claims, and isn't stored.
 pub spec fn Window.stream(self) -> [Int] { @buckets.stream }
 
+spec fn Window.test(self) -> Test { @settings.test_of(@buckets.values()) }
+
 spec fn records(cuts: [DetailedCut]) -> [Cut] { cuts.map(detailed => detailed.cut) }
 
 spec fn passes(test: Test, buckets: Buckets, boundary: Int) -> Bool {
@@ -298,8 +312,7 @@ spec fn score_at(test: Test, buckets: Buckets, boundary: Int) -> F64 {
 // By README.md's formula, no other failing boundary's gap is a greater multiple of its threshold.
 spec fn fails_by_most(test: Test, buckets: Buckets, worst: Int) -> Bool {
   0 < worst < buckets.size() and every other in 1..buckets.size() {
-    passes(test, buckets, other)
-      or formula.is_no_worse(test, buckets.sides(other), buckets.sides(worst))
+    passes(test, buckets, other) or test.is_no_worse(buckets.sides(other), buckets.sides(worst))
   }
 }
 
@@ -310,20 +323,20 @@ proof fn worst_fails_by_most(test: Test, buckets: Buckets, worst: Int) {
   claim fails_by_most(test, buckets, worst)
 
   prove every other in 1..buckets.size() {
-    passes(test, buckets, other)
-      or formula.is_no_worse(test, buckets.sides(other), buckets.sides(worst))
+    passes(test, buckets, other) or test.is_no_worse(buckets.sides(other), buckets.sides(worst))
   } by {
-    if not passes(test, buckets, other) {
-      hoeffding.ranks_as_formula(test, buckets.sides(other), buckets.sides(worst))
+    if not passes(test, buckets, other) and test is :bounds(bounds_test) {
+      hoeffding.ranks_as_formula(bounds_test, buckets.sides(other), buckets.sides(worst))
     }
   }
 }
 
 // The cut's two sides are exact, they meet, the newer one reaches the end of the stream, and the
-// boundary between them fails the test.
-spec fn is_justified(cut: Cut, test: Test, stream: [Int]) -> Bool {
-  cut.dropped.describes(stream)
-    and cut.kept.describes(stream)
+// boundary between them fails the test, which knows of no values but theirs.
+spec fn is_justified(cut: Cut, settings: Settings, stream: [Int]) -> Bool {
+  if not cut.dropped.describes(stream) { return false }
+  test = settings.test_of(stream[cut.dropped.start..])
+  cut.kept.describes(stream)
     and cut.dropped.end() == cut.kept.start
     and cut.kept.end() == stream.size
     and test.rejects(cut.dropped, cut.kept)
@@ -332,24 +345,26 @@ spec fn is_justified(cut: Cut, test: Test, stream: [Int]) -> Bool {
 
 // The gap between the cut's means is above both the formula's threshold and the one that it
 // records.
-spec fn exceeds_threshold(cut: Cut, test: Test) -> Bool {
-  gap = formula.gap(test, cut.dropped, cut.kept)
-  not formula.applies(test, cut.dropped, cut.kept)
-    or (formula.is_above(gap, formula.threshold(test, cut.dropped, cut.kept))
+spec fn exceeds_threshold(cut: Cut, settings: Settings, stream: [Int]) -> Bool {
+  if cut.dropped.start > stream.size { return false }
+  test = settings.test_of(stream[cut.dropped.start..])
+  gap = test.formula_gap(cut.dropped, cut.kept)
+  not test.formula_applies(cut.dropped, cut.kept)
+    or (formula.is_above(gap, test.formula_threshold(cut.dropped, cut.kept))
       and formula.is_above(gap, cut.threshold))
 }
 
 spec fn is_within_threshold(test: Test, buckets: Buckets, boundary: Int) -> Bool {
   if not (0 < boundary < buckets.size()) { return false }
   (older, newer) = buckets.sides(boundary)
-  not formula.applies(test, older, newer)
-    or formula.is_at_most(formula.gap(test, older, newer), formula.threshold(test, older, newer))
+  not test.formula_applies(older, newer)
+    or formula.is_at_most(test.formula_gap(older, newer), test.formula_threshold(older, newer))
 }
 
-proof fn sum_is_in_bounds(run: Run, test: Test, stream: [Int]) {
-  require run.describes(stream), every value in stream { test.low <= value <= test.high }
+proof fn sum_is_in_bounds(run: Run, settings: Settings, stream: [Int]) {
+  require run.describes(stream), every value in stream { settings.low <= value <= settings.high }
 
-  claim test.low * run.count <= run.sum <= test.high * run.count
+  claim settings.low * run.count <= run.sum <= settings.high * run.count
 }
 
 // The cuts, one after another, move the start of a window from `from` to `to`.

@@ -39,7 +39,7 @@ fn Window.add_times(edit self, value: Int, times: Int) -> List<Cut> {
 
 test "a constant stream is never cut" {
   (low, high) = each((0, 1), (7, 7), (Int.min_value(), Int.max_value()))
-  var window = Window.new(low, high, 0.01)
+  var window = Window.new(low, high, 0.01, each(TestKind.all))
   expect window.add_times(each(low, high), 3000).is_empty() and window.count() == 3000
 }
 
@@ -102,7 +102,7 @@ fn worst_boundary_of(values: [Int]) -> Int? {
   for value in values { buckets.push(value) }
 
   // With bounds this tight, every gap fails.
-  worst_boundary(Test { low: 0, high: 0, confidence: 0.5 }, buckets)
+  worst_boundary(:bounds(hoeffding.Test { low: 0, high: 0, confidence: 0.5 }), buckets)
 }
 
 test "the worst boundary is chosen, and the older of two with the same score" {
@@ -112,7 +112,7 @@ test "the worst boundary is chosen, and the older of two with the same score" {
 }
 
 // After 6 values and after 10, the sides have the same lengths and the gap is exactly 116/15. But
-// the two gaps are rounded differently. NOTES.md asks whether that matters.
+// the two gaps are rounded differently, and README.md allows either cut.
 test "rounding can give an exact tie to the newer boundary" {
   var window = Window.new(0, 10, 0.1)
   for value in [0, 0, 0, 0, 0, 1, 8, 9, 0, 3, 9, 10, 10, 10, 10] {

@@ -72,6 +72,9 @@ pub fn Buckets.sum(self) -> i128 {
   @marks[@size()].sum - @marks[0].sum
 }
 
+// The values that are held. It's only for claims.
+pub spec fn Buckets.values(self) -> [Int] { @stream[@start()..] }
+
 // Returns all the values that are held, or none if there aren't any.
 pub fn Buckets.whole(self) -> Run? {
   claim (result is none) == (@count() == 0)

@@ -50,3 +50,13 @@ pub spec fn Tally.describes(self, values: [Int]) -> Bool {
     and values.max() == @highest
     and @squares.value() == values.sum(v => v * v)
 }
+
+// The standard deviation, from the exact sum of the values' squared distances from the whole number
+// that's nearest their mean.
+pub spec fn deviation_of(values: [Int]) -> F64 {
+  if values.size == 0 { return 0.0 }
+  center = (values.sum() + values.size / 2).floor_div(values.size)
+  offset = F64(values.sum() - center * values.size) / F64(values.size)
+  squared_distances = wide.rounded(values.sum(v => (v - center) * (v - center)))
+  (squared_distances / F64(values.size) - offset * offset).sqrt()
+}
