@@ -1,11 +1,12 @@
 // Compares the package with a slow ADWIN that keeps every value, and shares no code with it.
 
-import adwin { Cut, Run, Window }
+import adwin { Cut, DetailedCut, Run, Spread, TestKind, Window }
 import random
 import ./exact { exact_gap }
 
 // `widths` has the number of values in each bucket, oldest first.
 type Model {
+  test: TestKind,
   range: F64,
   delta: F64,
   dropped: Int = 0,
@@ -13,14 +14,15 @@ type Model {
   widths: List<Int> = [],
 }
 
-fn Model.add(edit self, value: Int) -> List<Cut> {
+fn Model.add(edit self, value: Int) -> List<DetailedCut> {
   @values.push(value)
   @widths.push(1)
   @merge_buckets()
 
-  var cuts = List<Cut>()
+  var cuts = List<DetailedCut>()
   while @worst_cut() is some(cut) {
-    cuts.push(cut)
+    (older, newer) = (@values[..cut.dropped.count], @values[cut.dropped.count..])
+    cuts.push(DetailedCut { cut, dropped_spread: spread_of(older), kept_spread: spread_of(newer) })
     @dropped += cut.dropped.count
     @values.remove_range(0, cut.dropped.count)
     while @widths.sum() > @values.size { @widths.remove(0) }
@@ -40,21 +42,46 @@ fn Model.merge_buckets(edit self) {
 }
 
 fn Model.worst_cut(self) -> Cut? {
+  spread = spread_of(@values)
   List
-    .filled_by(@widths.size - 1, boundary => @cut_at(@widths[..boundary + 1].sum()))
+    .filled_by(@widths.size - 1, boundary => @cut_at(@widths[..boundary + 1].sum(), spread))
     .filter(cut => gap(cut) > cut.threshold)
     .max_by(cut => gap(cut) / cut.threshold)
 }
 
-fn Model.cut_at(self, at: Int) -> Cut {
+fn Model.cut_at(self, at: Int, spread: Spread) -> Cut {
   (older, newer) = (@values[..at], @values[at..])
   m = 1.0 / (1.0 / F64(older.size) + 1.0 / F64(newer.size))
   delta_per_boundary = @delta / F64(@values.size)
   Cut {
     dropped: Run { start: @dropped, count: older.size, sum: older.sum() },
     kept: Run { start: @dropped + at, count: newer.size, sum: newer.sum() },
-    threshold: @range * (1.0 / (2.0 * m) * (4.0 / delta_per_boundary).ln()).sqrt(),
+    threshold: match @test {
+      :bounds => @range * (1.0 / (2.0 * m) * (4.0 / delta_per_boundary).ln()).sqrt()
+      :spread => spread_threshold(spread, (4.0 / delta_per_boundary).ln() / m)
+    },
   }
+}
+
+fn spread_threshold(spread: Spread, k: F64) -> F64 {
+  (r, s) = (F64(i128(spread.highest) - spread.lowest), spread.deviation)
+  min(r * (k / 2.0).sqrt(), s * (2.0 * k).sqrt() + 2.0 * r * k / 3.0)
+}
+
+// Each distance from the mean is exact until it's divided by the count.
+fn spread_of(values: [i128]) -> Spread {
+  (count, sum) = (values.size, values.sum())
+  squares = values.sum(value => (F64(value * count - sum) / F64(count)).powi(2))
+  Spread {
+    lowest: Int(values.min() else panic("there are values")),
+    highest: Int(values.max() else panic("there are values")),
+    deviation: (squares / F64(count)).sqrt(),
+  }
+}
+
+fn check_spread(actual: Spread, expected: Spread) {
+  expect actual.lowest == expected.lowest and actual.highest == expected.highest
+  expect actual.deviation.is_near(expected.deviation, 1e-12 * expected.deviation)
 }
 
 fn gap(cut: Cut) -> F64 { exact_gap(cut.dropped, cut.kept) }
@@ -66,22 +93,27 @@ fn Scale.apply(self, value: Int) -> Int { @middle + value * @step }
 
 const unscaled = Scale { middle: 0, step: 1 }
 
-// Runs both on values from -100 to 100, once they're scaled.
+// Runs both on values from -100 to 100, once they're scaled, under each test.
 fn compare(values: [Int], confidence: F64, scale: Scale = unscaled) {
-  var window = Window.new(scale.apply(-100), scale.apply(100), confidence)
-  var model = Model { range: 200.0 * F64(scale.step), delta: 1.0 - confidence }
+  test = each(TestKind.all)
+  var window = Window.new(scale.apply(-100), scale.apply(100), confidence, test)
+  var model = Model { test, range: 200.0 * F64(scale.step), delta: 1.0 - confidence }
   for value in values {
-    cuts = window.add(scale.apply(value))
+    cuts = window.add_with_spreads(scale.apply(value))
     expected = model.add(scale.apply(value))
     expect cuts.size == expected.size
-    for i, cut in cuts {
-      expect cut.dropped == expected[i].dropped and cut.kept == expected[i].kept
-      expect cut.threshold.is_near(expected[i].threshold, 1e-9 * F64(scale.step))
+    for i, detailed in cuts {
+      (cut, expected_cut) = (detailed.cut, expected[i].cut)
+      expect cut.dropped == expected_cut.dropped and cut.kept == expected_cut.kept
+      expect cut.threshold.is_near(expected_cut.threshold, 1e-9 * F64(scale.step))
       expect gap(cut) > cut.threshold
+      check_spread(detailed.dropped_spread, expected[i].dropped_spread)
+      check_spread(detailed.kept_spread, expected[i].kept_spread)
     }
 
     expect window.start() == model.dropped and window.bucket_count() == model.widths.size
     expect window.count() == model.values.size and window.sum() == model.values.sum()
+    check_spread(window.spread() else panic("it has values"), spread_of(model.values))
   }
 }
 
@@ -96,6 +128,17 @@ test "the window agrees with the model on noisy steps" (phases: Phases, seed: In
   }
 
   compare(values, each(0.1, 0.998))
+}
+
+test "the window agrees with the model on quiet steps with far-out values" {
+  var rng = random.new(each(0..3))
+  values = List.filled_by(800, i => if rng.below(150) == 0 {
+    100
+  } else {
+    i / 100 * 9 - 90 + rng.below(2)
+  })
+
+  compare(values, 0.5)
 }
 
 test "the window agrees with the model on a slow drift" {

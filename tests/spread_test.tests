@@ -74,3 +74,17 @@ test "the least and the greatest Int can share a window" {
   expect spread.lowest == least and spread.highest == most
   expect spread.deviation.is_near(9.223_372_04e18, 1e10)
 }
+
+// A stretch of equal values.
+type Stretch { value: Int, length: Int } where 1 <= length <= 60
+type Stretches = List<Stretch> where 1 <= it.size <= 8
+
+test "neither the bounds nor the call that adds a value changes the cuts" (stretches: Stretches) {
+  values = stretches.flat_map(stretch => in_turn([stretch.value], stretch.length))
+  var tight = Window.new(values.min() else 0, values.max() else 0, 0.5, :spread)
+  var widest = Window.new(Int.min_value(), Int.max_value(), 0.5, :spread)
+  for value in values {
+    expect tight.add(value) == widest.add_with_spreads(value).map(detailed => detailed.cut)
+    expect tight.spread() == widest.spread()
+  }
+}
