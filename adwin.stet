@@ -103,6 +103,11 @@ pub fn Window.add(edit self, value: Int) -> ignorable List<Cut> fails OutOfBound
   // The formula's claims leave out equal bounds, where every value is the same.
   claim if succeeds and @settings.low == @settings.high { result.is_empty() }
 
+  // They also leave out the spread test on values that are all the same.
+  claim if succeeds and @settings.test == :spread and (old self).holds_only(value) {
+    result.is_empty()
+  }
+
   claim terminates
   claim never panics except [buckets.stream_is_too_long]
   claim before buckets.stream_is_too_long() { (old self).stream().size == Int.max_value() }
@@ -117,6 +122,10 @@ pub fn Window.add_with_spreads(edit self, value: Int) -> ignorable List<Detailed
   claim if fails { identical(self, old self) }
   claim identical(@settings, old @settings)
   claim if succeeds { @stream() == (old self).stream() + [value] and @count() >= 1 }
+
+  claim if succeeds {
+    every detailed in result { has_true_spreads(detailed, @stream()) }
+  }
 
   // The cuts account for all that was dropped, and each was called for.
   claim if succeeds { lead_from_to(records(result), (old self).start(), @start()) }
@@ -139,6 +148,11 @@ pub fn Window.add_with_spreads(edit self, value: Int) -> ignorable List<Detailed
   // The formula's claims leave out equal bounds, where every value is the same.
   claim if succeeds and @settings.low == @settings.high { result.is_empty() }
 
+  // They also leave out the spread test on values that are all the same.
+  claim if succeeds and @settings.test == :spread and (old self).holds_only(value) {
+    result.is_empty()
+  }
+
   claim terminates
   claim never panics except [buckets.stream_is_too_long]
   claim before buckets.stream_is_too_long() { (old self).stream().size == Int.max_value() }
@@ -156,6 +170,7 @@ pub fn Window.add_with_spreads(edit self, value: Int) -> ignorable List<Detailed
     test = @settings.test_for(@buckets)
     boundary = worst_boundary(test, @buckets) else return cuts
     (dropped, kept) = @buckets.sides(boundary)
+    proof judge.equal_values_pass(@settings, @buckets.values(), value, dropped, kept)
     proof sum_is_in_bounds(dropped, @settings, @buckets.stream)
     proof sum_is_in_bounds(kept, @settings, @buckets.stream)
     cuts.push(DetailedCut {
@@ -233,6 +248,13 @@ pub fn Window.mean(self) -> F64? {
 // The spread of the values in the window, or none before the first is added.
 pub fn Window.spread(self) -> Spread? {
   claim (result is none) == (@count() == 0)
+  claim if result is some(spread) { spread.describes(@stream()[@start()..]) }
+  claim if result is some(spread) and spread.lowest == spread.highest {
+    spread.deviation == 0.0
+  } by {
+    spreads.equal_values_have_no_deviation(@stream()[@start()..])
+  }
+
   claim never panics
 
   if @buckets.size() == 0 { none } else { @buckets.spread(0, @buckets.size()) }
@@ -285,6 +307,10 @@ pub fn Window.bucket_count(self) -> Int {
 pub spec fn Window.stream(self) -> [Int] { @buckets.stream }
 
 spec fn Window.test(self) -> Test { @settings.test_of(@buckets.values()) }
+
+spec fn Window.holds_only(self, only: Int) -> Bool {
+  every value in @buckets.values() { value == only }
+}
 
 spec fn records(cuts: [DetailedCut]) -> [Cut] { cuts.map(detailed => detailed.cut) }
 
@@ -341,6 +367,14 @@ spec fn is_justified(cut: Cut, settings: Settings, stream: [Int]) -> Bool {
     and cut.kept.end() == stream.size
     and test.rejects(cut.dropped, cut.kept)
     and identical(cut.threshold, test.threshold(cut.dropped, cut.kept))
+}
+
+spec fn has_true_spreads(detailed: DetailedCut, stream: [Int]) -> Bool {
+  (dropped, kept) = (detailed.cut.dropped, detailed.cut.kept)
+  dropped.end() <= stream.size
+    and kept.end() <= stream.size
+    and detailed.dropped_spread.describes(stream[dropped.start..dropped.end()])
+    and detailed.kept_spread.describes(stream[kept.start..kept.end()])
 }
 
 // The gap between the cut's means is above both the formula's threshold and the one that it

@@ -6,7 +6,9 @@
 // where k = (1/older count + 1/newer count) * ln(4n / (1 - confidence)). The first is Hoeffding's
 // bound, and the second is Bernstein's.
 
+import ./formula
 import ./runs { Run }
+import ./spread_formula
 import ./spreads { Spread }
 import ./wide
 
@@ -27,13 +29,29 @@ pub const limit = 1.0
 
 // How many times its threshold the gap between the runs' means is.
 pub fn Test.score(self, older: Run, newer: Run) -> F64 {
+  spec gap = spread_formula.gap(older, newer)
+  spec threshold = spread_formula.threshold(self, older, newer)
+
+  claim if spread_formula.applies(self, older, newer) {
+    if result > limit {
+      formula.is_above(gap, threshold)
+    } else {
+      formula.is_at_most(gap, threshold)
+    }
+  }
+
+  proof dividing_is_safe(gap, @threshold(older, newer))
+
   // If the values are all equal, the gap and the threshold are both 0.
   if @range == 0.0 { return 0.0 }
-  gap(older, newer) / @threshold(older, newer)
+  gap_between(older, newer) / @threshold(older, newer)
 }
 
 // The largest gap between the runs' means that passes, in the units of the values.
 pub fn Test.threshold(self, older: Run, newer: Run) -> F64 {
+  claim identical(result, spread_formula.threshold(self, older, newer))
+  claim if spread_formula.applies(self, older, newer) { 1e-20 <= result <= 1e22 }
+
   k = (1.0 / F64(older.count) + 1.0 / F64(newer.count)) * @logarithm
   min(@range * (k / 2.0).sqrt(), @deviation * (2.0 * k).sqrt() + 2.0 * @range * k / 3.0)
 }
@@ -41,7 +59,19 @@ pub fn Test.threshold(self, older: Run, newer: Run) -> F64 {
 // The means are subtracted as exact fractions. In a long window a threshold can be so small beside
 // the range that rounding the means would spoil the gap, even if they were measured from the lowest
 // value.
-fn gap(older: Run, newer: Run) -> F64 {
+fn gap_between(older: Run, newer: Run) -> F64 {
+  claim identical(result, spread_formula.gap(older, newer))
+
   wide.distance(wide.product(older.sum, newer.count), wide.product(newer.sum, older.count))
     / (F64(older.count) * F64(newer.count))
+}
+
+proof fn dividing_is_safe(gap: F64, threshold: F64) {
+  claim if 0.0 <= gap <= 1e20 and 1e-20 <= threshold <= 1e22 {
+    if gap / threshold > limit {
+      formula.is_above(gap, threshold)
+    } else {
+      formula.is_at_most(gap, threshold)
+    }
+  }
 }

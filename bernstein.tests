@@ -35,7 +35,7 @@ test "a gap is right to 15 digits for runs of every length, however close their 
       nearest = older.sum.mul_div(newer_count, older_count, :half_even) else panic("it's a sum")
       for sum in [nearest, i128(Int.min_value()) * newer_count, i128(mean + 1) * newer_count] {
         expected = exact_gap(older, run_of(newer_count, sum))
-        expect gap(older, run_of(newer_count, sum)).is_near(expected, 1e-15 * expected)
+        expect gap_between(older, run_of(newer_count, sum)).is_near(expected, 1e-15 * expected)
       }
     }
   }
@@ -44,4 +44,18 @@ test "a gap is right to 15 digits for runs of every length, however close their 
 test "equal values score 0" {
   equal = Test.new(5, Spread { lowest: 7, highest: 7, deviation: 0.0 }, 0.5)
   expect equal.score(run_of(2, 14), run_of(3, 21)) == 0.0
+}
+
+// The prover can't see these ranges, and the claims about the formula rest on them. Each quantity
+// is at its least and its greatest in one of these corners. spreads.tests shows that a deviation is
+// near the exact one, which is from 0 to 2^63.
+test "the formula's claims apply at the extremes" {
+  (least, most) = (Int.min_value(), Int.max_value())
+  (lowest, highest) = each((least, least + 1), (most - 1, most), (least, most))
+  (older_count, newer_count) = each((1, 1), (1, most - 1), (most - 1, 1), (most / 2, most / 2))
+  spread = Spread { lowest, highest, deviation: each(0.0, F64(most)) }
+  bernstein = Test.new(older_count + newer_count, spread, each(5e-324, 1.0.nextafter(0.0)))
+  older = run_of(older_count, i128(each(lowest, highest)) * older_count)
+  newer = run_of(newer_count, i128(each(lowest, highest)) * newer_count)
+  claim spread_formula.applies(bernstein, older, newer)
 }

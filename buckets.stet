@@ -100,8 +100,28 @@ pub fn Buckets.sides(self, boundary: Int) -> (Run, Run) {
 pub fn Buckets.spread(self, from: Int, to: Int) -> Spread {
   require 0 <= from < to <= @size()
 
+  spec start = @marks[from].position
+  spec values = @stream[start..@marks[to].position]
+
+  claim result.describes(values)
+  claim never panics
+
   var tally = @tallies[from]
-  for bucket in from + 1..to { tally = tally.merge(@tallies[bucket]) }
+  for bucket in from + 1..to {
+    invariant tally.describes(@stream[start..@marks[bucket].position])
+
+    proof spreads.merging_is_exact(
+      tally,
+      @tallies[bucket],
+      @stream,
+      start,
+      @marks[bucket].position,
+      @marks[bucket + 1].position,
+    )
+    tally = tally.merge(@tallies[bucket])
+  }
+
+  proof spreads.spread_is_exact(tally, between(@marks[from], @marks[to]), values)
   tally.spread(between(@marks[from], @marks[to]))
 }
 
@@ -137,6 +157,14 @@ pub fn Buckets.push(edit self, value: Int) {
     decreases newest
 
     newest -= max_per_width
+    proof spreads.merging_is_exact(
+      @tallies[newest],
+      @tallies[newest + 1],
+      @stream,
+      @marks[newest].position,
+      @marks[newest + 1].position,
+      @marks[newest + 2].position,
+    )
     @marks.remove(newest + 1)
     newer = @tallies.remove(newest + 1)
     @tallies[newest] = @tallies[newest].merge(newer)

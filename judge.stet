@@ -6,6 +6,7 @@ import ./formula
 import ./hoeffding
 import ./runs { Run }
 import ./spread_formula
+import ./spreads
 
 pub type TestKind = bounds | spread
 
@@ -40,6 +41,21 @@ pub spec fn Test.rejects(self, older: Run, newer: Run) -> Bool {
     :bounds(test) => test.rejects(older, newer)
     :spread(test) => test.score(older, newer) > bernstein.limit
   }
+}
+
+// The spread test never fails a window whose values are all the same.
+pub proof fn equal_values_pass(
+  settings: Settings,
+  values: [Int],
+  only: Int,
+  older: Run,
+  newer: Run,
+) {
+  claim if settings.test == :spread and (every value in values { value == only }) {
+    not settings.test_of(values).rejects(older, newer)
+  }
+
+  if values.size > 0 { spreads.extremes_are_exact(values) }
 }
 
 // Of two boundaries in one window, the worse has the higher score.

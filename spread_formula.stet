@@ -8,17 +8,19 @@ import ./wide
 
 // The formula's r, s and logarithm, for a window that holds just these values.
 pub spec fn test_of(values: [Int], confidence: F64) -> Test {
+  opaque
+
   Test {
-    range: F64((values.max() else 0) - (values.min() else 0)),
+    range: wide.float(spreads.highest_of(values) - spreads.lowest_of(values)),
     deviation: spreads.deviation_of(values),
-    logarithm: (4.0 * F64(values.size) / (1.0 - confidence)).ln(),
+    logarithm: (4.0 * wide.float(values.size) / (1.0 - confidence)).ln(),
   }
 }
 
 // The gap between two runs' means, which is an exact fraction until its two parts are rounded.
 pub spec fn gap(older: Run, newer: Run) -> F64 {
-  wide.rounded((older.sum * newer.count - newer.sum * older.count).abs())
-    / (F64(older.count) * F64(newer.count))
+  difference: Int = older.sum * newer.count - newer.sum * older.count
+  wide.rounded(max(difference, -difference)) / (F64(older.count) * F64(newer.count))
 }
 
 pub spec fn threshold(test: Test, older: Run, newer: Run) -> F64 {

@@ -3,6 +3,8 @@
 // All that's stored is exact, and the deviation is only rounded as it's read. So no error builds
 // up, and none is left behind by a value that has gone.
 
+part proofs/spreads
+
 import ./runs { Run }
 import ./wide { Wide }
 
@@ -46,17 +48,45 @@ fn deviation(run: Run, squares: Wide) -> F64 {
 }
 
 pub spec fn Tally.describes(self, values: [Int]) -> Bool {
-  values.min() == @lowest
-    and values.max() == @highest
+  opaque
+
+  values.size > 0
+    and @lowest == lowest_of(values)
+    and @highest == highest_of(values)
     and @squares.value() == values.sum(v => v * v)
+}
+
+// The lowest and the highest are exactly those of the values, and the deviation is theirs alone.
+pub spec fn Spread.describes(self, values: [Int]) -> Bool {
+  values.size > 0
+    and @lowest == lowest_of(values)
+    and @highest == highest_of(values)
+    and identical(@deviation, deviation_of(values))
+}
+
+pub spec fn lowest_of(values: [Int]) -> Int {
+  opaque
+
+  last = values.last() else return 0
+  if values.size == 1 { last } else { min(lowest_of(values[..values.size - 1]), last) }
+}
+
+pub spec fn highest_of(values: [Int]) -> Int {
+  opaque
+
+  last = values.last() else return 0
+  if values.size == 1 { last } else { max(highest_of(values[..values.size - 1]), last) }
 }
 
 // The standard deviation, from the exact sum of the values' squared distances from the whole number
 // that's nearest their mean.
 pub spec fn deviation_of(values: [Int]) -> F64 {
+  opaque
+
   if values.size == 0 { return 0.0 }
   center = (values.sum() + values.size / 2).floor_div(values.size)
-  offset = F64(values.sum() - center * values.size) / F64(values.size)
+  count = wide.float(values.size)
+  offset = wide.float(values.sum() - center * values.size) / count
   squared_distances = wide.rounded(values.sum(v => (v - center) * (v - center)))
-  (squared_distances / F64(values.size) - offset * offset).sqrt()
+  (squared_distances / count - offset * offset).sqrt()
 }

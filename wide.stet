@@ -3,6 +3,7 @@
 // every boundary.
 
 const base: i128 = 1 << 63
+const float_base = F64(base)
 
 // The number `high * base + low`.
 pub type Wide { high: i128, low: Int } where -base * base <= high < base * base, low >= 0
@@ -43,8 +44,13 @@ pub fn distance(a: Wide, b: Wide) -> F64 {
   (larger, smaller) = if (a.high, a.low) < (b.high, b.low) { (b, a) } else { (a, b) }
   low = larger.low - smaller.low
   high = larger.high - smaller.high + (low >> 63)
-  F64(high) * F64(base) + F64(low & Int.max_value())
+  F64(high) * float_base + F64(low & Int.max_value())
 }
 
 // A number that isn't negative, as a float. It's converted in two parts, which each fit an i128.
-pub spec fn rounded(n: Int) -> F64 { F64(n / base) * F64(base) + F64(n % base) }
+pub spec fn rounded(n: Int) -> F64 { float(n / base) * float_base + float(n % base) }
+
+// A claim's numbers have no limit, but only one that fits an i128 can be converted.
+pub spec fn float(n: Int) -> F64 {
+  if -(1 << 127) <= n < 1 << 127 { F64(n) } else { F64.nan() }
+}
