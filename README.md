@@ -1,8 +1,8 @@
 # adwin
 An average that chooses its own window length. The window grows while a stream of whole numbers
 stays steady, and drops its older part once that part's mean is significantly different. You get the
-current mean, the length that it rests on, and a record of each cut. The method is ADWIN (Bifet and
-Gavaldà, "Learning from Time-Changing Data with Adaptive Windowing", 2007).
+current mean and spread, the length that they rest on, and a record of each cut. The method is ADWIN
+(Bifet and Gavaldà, "Learning from Time-Changing Data with Adaptive Windowing", 2007).
 
 Add it to your project with `stet add PATH/TO/THIS/FOLDER stats/adwin`.
 
@@ -29,9 +29,11 @@ demo/main.stet follows a noisy error rate through an outage. Build and run it wi
 
 | Call | What it does |
 |-|-|
-| `Window.new(low, high, confidence = 0.998)` | Makes an empty window for Ints from `low` to `high`. It fails with `BadSetting` if `low > high`, or unless `0 < confidence < 1`. |
+| `Window.new(low, high, confidence = 0.998, test = :bounds)` | Makes an empty window for Ints from `low` to `high`. `test` is a `TestKind`, either `:bounds` or `:spread` (see "Which test to choose"). It fails with `BadSetting` if `low > high`, or unless `0 < confidence < 1`. |
 | `add(value)` | Adds the next value, and returns the list of cuts that it caused, which is usually empty. It fails with `OutOfBounds` for a value outside the bounds. |
+| `add_with_spreads(value)` | Does the same, and returns each cut as a `DetailedCut`, which has the `cut`, its `dropped_spread` and its `kept_spread`. |
 | `mean()` | The window's mean, or none if nothing has been added. |
+| `spread()` | The window's `Spread`, or none if nothing has been added. |
 | `count()`, `sum()` | The window's length, and its exact sum as an i128. |
 | `start()` | The position of the window's oldest value, counting the accepted values from 0. |
 | `bucket_count()` | The number of buckets in use. |
@@ -40,55 +42,115 @@ A `Cut` has the `dropped` and the `kept` side of the boundary, each a `Run` with
 `sum` and `mean()`, and the `threshold` that the gap between those means exceeded. The window doesn't
 store its cuts, so keep the ones that you want.
 
-Counts and sums are exact, but means and thresholds are floats.
-- A `mean()` is right to 14 digits. It's never outside the bounds, once they're converted to floats.
-- The test rounds too, so a gap within `1e-14 * (high - low)` of its threshold may go either way.
-  So may the choice between two boundaries that fail by the same amount, or very nearly.
-- The test measures each mean from `low`. So if the bounds are close together and far from zero, it
-  can see a gap that the two `mean()`s are too coarse to show. Use the sums there.
+A `Spread` has the `lowest` and the `highest` of some values, and their standard `deviation`, dividing
+by the count. It describes just the values in that window, or that side of a cut, under either test.
 
-No call panics, except an `add` that would be the stream's 2^63rd value. That's the one `panic` that
+Counts, sums, lowests and highests are exact, but means, deviations and thresholds are floats.
+- A `mean()` is right to 14 digits. It's never outside the bounds, once they're converted to floats.
+- A `deviation` is exactly 0 if the values are all equal, and otherwise right to at least 9 digits,
+  however far they are from zero. The spread test's thresholds are as good.
+- The tests round too. A gap may go either way if it's within `1e-14 * (high - low)` of the bounds
+  test's threshold, or matches the spread test's to 9 digits. So may the choice between two
+  boundaries that fail by the same amount, or very nearly.
+- If the values are close together and far from zero, a test can see a gap that the two `mean()`s are
+  too coarse to show. Use the sums there.
+
+No call panics, except one that would add the stream's 2^63rd value. That's the one `panic` that
 `stet add` reports. Even so, a module that says `must not panic` can't add to a window or read its
 numbers, since that line refuses the `panic`, and guards that rest on this package's claims. Write
 `must only panic explicitly` there. A function that only reads a window can `claim never panics`.
 
+## Which test to choose
+**The bounds test,** which is the default, measures a shift against `high - low`. Choose it if your
+values fill much of their bounds, or if you need the confidence to be a guarantee.
+
+**The spread test** measures a shift against the window's own values, and uses the bounds only to
+refuse a value. Choose it if the bounds must allow for far more than usually comes, as with a
+latency, or if you're counting rare events. Write `Window.new(0, 30_000, test: :spread)`.
+
+This is how many values it took to cut after a shift, following 100,000 steady ones. Each number is
+the median of 21 random streams, at the default confidence. A latency has bounds of 0 to 30,000 ms,
+and is half fixed and half an exponential wait. An error rate is a stream of 0s and 1s.
+
+| The shift | Bounds test | Spread test |
+|-|-:|-:|
+| A latency of 100 ms goes to 1,000 | 12,398 | 37 |
+| A latency of 100 ms goes to 200 | not in 500,000 | 115 |
+| A latency of 100 ms goes to 110 | not in 500,000 | 2,250 |
+| An error rate of 1% goes to 10% | 1,298 | 217 |
+| An error rate of 1% goes to 2% | not in 500,000 | 6,252 |
+| An error rate of 0.1% goes to 1% | not in 500,000 | 2,810 |
+
+**The spread test's confidence is approximate,** since it takes the range and the deviation that it
+has seen for the true ones. These are its false cuts in 10 million steady, independent values of each
+kind, as 100 streams of 100,000. Values that come in bursts aren't independent, and a burst may be
+cut as a shift.
+
+| Cuts at a confidence of | 0.998 | 0.9 | 0.5 |
+|-|-:|-:|-:|
+| A fair coin | 0 | 3 | 23 |
+| An error rate of 0.1% | 0 | 0 | 0 |
+| A latency of 100 ms | 0 | 0 | 0 |
+| The same, but 1 in 1,000 takes 30,000 ms | 0 | 0 | 0 |
+
+**One far-out value slows the spread test,** roughly in proportion to how far out it is. It doesn't
+fade with age, but counts until a cut drops it. With one among the 100,000 steady latencies:
+
+| The far-out value, in ms | none | 3,000 | 10,000 | 30,000 |
+|-|-:|-:|-:|-:|
+| 100 ms going to 200 is cut after | 115 | 450 | 1,444 | 4,547 |
+
 ## When it cuts
 Values are kept in buckets of 1, 2, 4, 8… values, with at most five of each size. After each `add`,
 every boundary between two buckets is tested. With `n0` values on its older side and `n1` on its
-newer, it fails if their means are further apart than
+newer, it fails the bounds test if their means are further apart than
 
     (high - low) * sqrt((1/n0 + 1/n1) / 2 * ln(4 * (n0 + n1) / (1 - confidence)))
 
-The worst failing boundary is the one whose gap is the greatest multiple of that threshold. All
-that's older than it is dropped, and the rest is tested again. A cut can only fall between buckets,
-so it may be a little before or after the real change.
+For the spread test, let `r` be the whole window's highest value minus its lowest, and `s` its
+deviation. The boundary fails if the means are further apart than
+
+    min(r * sqrt(k / 2), s * sqrt(2 * k) + 2 * r * k / 3)
+    where k = (1/n0 + 1/n1) * ln(4 * (n0 + n1) / (1 - confidence))
+
+The worst failing boundary is the one whose gap is the greatest multiple of its own threshold. All
+that's older than it is dropped, and the rest is tested again, with its own `r` and `s`. A cut can
+only fall between buckets, so it may be a little before or after the real change. A window whose
+values are all equal is never cut.
 
 - **The confidence is 1 minus the `delta` of the paper** and of other libraries, so their 0.002 is
   0.998 here. By the paper's theorem, if the values are independent and their mean is steady, the
-  chance that one `add` cuts is at most `1 - confidence`. In practice it's far lower.
-- **Choose tight bounds,** since a shift is measured against `high - low`. For fractions, choose a
-  unit that makes them whole, such as thousandths. After a million steady values, at the default
+  chance that one `add` cuts under the bounds test is at most `1 - confidence`. In practice it's far
+  lower.
+- **For fractions,** choose a unit that makes them whole, such as thousandths.
+- **Choose tight bounds for the bounds test.** After a million steady values, at the default
   confidence:
 
 | A shift of this much of the range | 50% | 20% | 10% | 5% | 1% |
 |-|-:|-:|-:|-:|-:|
 | is cut after this many values | 43 | 268 | 1,133 | 4,367 | 121,363 |
 
-A small shift may never be cut, since only so many values came before it to show the old mean. After
-1,000 steady values, that's any shift under 9% of the range. After 100,000 it's 1%, and after a
-million it's 0.3%. The mean then only drifts toward the new level, as new values outnumber the old.
+A small shift may never be cut, since only so many values came before it to show the old mean. Under
+the bounds test, after 1,000 steady values, that's any shift under 9% of the range. After 100,000
+it's 1%, and after a million it's 0.3%. The mean then only drifts toward the new level, as new values
+outnumber the old.
 
-An `add` takes a microsecond or two. A window of 50 million values has about 100 buckets, which take
-a few kilobytes.
+An `add` takes a microsecond or two under the bounds test, and about three under the spread test. A
+window of 50 million values has about 100 buckets, which take about 10 kilobytes.
 
 ## What's proved
-These hold for any stream and any settings.
+These hold for any stream and any settings, under either test. What's said of `add` holds for
+`add_with_spreads` too.
 - The window is an unbroken run of the newest values, and the latest is always in it. Its count and
   sum are exactly theirs.
 - Values are dropped only by the cuts that `add` returns. Each cut has the exact positions, counts
   and sums of the two sides of a boundary that failed the test.
 - When `add` returns, every boundary passes the test.
-- A window whose bounds are equal is never cut.
+- A window whose bounds are equal is never cut. Nor, under the spread test, is one whose values are.
+- The lowest and highest of a window, or of a side of a cut, are exactly those of its values. Its
+  deviation is worked out from exact sums over those values alone, and is exactly 0 if they're equal.
+- The spread test's `r` and `s` come from just the values in the window at the time, and it makes no
+  use of the bounds.
 - Buckets hold 1, 2, 4, 8… values. There are four or five of each size below the largest, and at
   most five for each binary digit of the window's count.
 - The window's `mean()` is within the bounds. Every `mean()`, a cut's too, is between the whole
@@ -99,24 +161,33 @@ These hold for any stream and any settings.
 
 Two proofs stop short, because the prover can't see inside `ln`, or the conversion to a float of a
 number that's beyond an Int.
-- **The test is the formula above,** to 13 digits, for runs of any length. A cut's gap is above both
+- **Each test is its formula above,** to 13 digits, for runs of any length. A cut's gap is above both
   the formula and the cut's own `threshold`, each cut is at the worst failing boundary, and no gap
-  that's left is above the formula. This is about the gap and the formula as floats (formula.stet),
-  for bounds that differ. It assumes that the logarithm is from 1 to 100, that the range is from 1
-  to 1e20, and that the gap is at most 1e20.
+  that's left is above the formula. This is about the gap and the formula as floats (formula.stet
+  and spread_formula.stet), where the range, `high - low` or `r`, isn't 0. It assumes that the
+  logarithm is from 1 to 100, that the range is from 1 to 1e20, and that the gap and `s` are from 0
+  to 1e20.
 - **A `mean()` is right to 14 digits,** if its sum fits in an Int.
 
 ## What's only tested
 - Those assumptions, at the extremes of the settings, counts and sums, and on generated ones.
-- That the test's rounding is within 1e-14 of the range. It's judged by the exact gap, just where a
+- That the bounds test's rounding is within 1e-14 of the range. It's judged by the exact gap, just where a
   boundary begins to fail, for counts up to 2^62 and for bounds as wide as an Int. Some thresholds
   are also compared with ones worked out to 40 digits.
 - That a `mean()` is as accurate when its sum is beyond an Int.
-- That `add` as a whole makes the same cuts as a slow ADWIN that keeps every value, on streams of up
-  to 2,000 values.
+- That a deviation, and the gap that the spread test sees, are right to 14 digits. They're compared
+  with exact fractions, for counts and values as large as an Int. Some of that test's thresholds are
+  compared with ones worked out to 40 digits.
+- That under each test, the window makes the same cuts and gives the same spreads as a slow ADWIN
+  that keeps every value, on streams of up to 2,000 values.
+- That two windows with different bounds make the same cuts under the spread test.
+- That code that was written before there were spreads can still build, compare, print and take
+  apart a `Cut`.
 - That a constant stream and a fair coin aren't cut, and that a coin that changes is noticed soon.
-  The chance of a false cut is the paper's result, and isn't proved here.
-- This page's example, and its table of shifts. Scripts in test/ read them from here and run them.
+  The bounds test's chance of a false cut is the paper's result, and isn't proved here.
+- This page's example, and its table of the bounds test's delays. Scripts in test/ read them from
+  here and run them. slow/readme_trials.stet does the same for the three tables in "Which test to
+  choose". It takes five minutes, so it's only run by hand.
 
 The time and the memory above were measured by hand, and nothing checks them. The shifts that are
 never cut were worked out from the formula, and only the one after 1,000 values is tested.
