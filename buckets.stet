@@ -108,6 +108,7 @@ pub fn Buckets.spread(self, from: Int, to: Int) -> Spread {
 
   var tally = @tallies[from]
   for bucket in from + 1..to {
+    // The tally is of all the buckets so far.
     invariant tally.describes(@stream[start..@marks[bucket].position])
 
     proof spreads.merging_is_exact(
@@ -147,6 +148,8 @@ pub fn Buckets.push(edit self, value: Int) {
   var newest = @marks.size - 2
   while is_crowded(@marks, newest) {
     invariant 0 <= newest < @marks.size - 1
+
+    // A merge leaves the marks and the tallies true of the stream.
     invariant are_exact(@marks, @stream) and @marks[0] == old @marks[0]
     invariant are_tallied(@marks, @tallies, @stream)
     invariant widen_with_age(@marks) and widen_slowly(@marks)

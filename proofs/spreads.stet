@@ -27,10 +27,11 @@ pub proof fn merging_is_exact(
   claim older.merge(newer).describes(stream[from..to])
 
   spec (a, b) = (stream[from..middle], stream[middle..to])
+  extremes_merge(a, b)
+
+  // No square is above 2^126, and there are fewer than 2^63 in the two together.
   squares_fit(older, a)
   squares_fit(newer, b)
-  extremes_merge(a, b)
-  prove stream[from..to] == a + b
 }
 
 proof fn extremes_merge(a: [Int], b: [Int]) {
@@ -39,9 +40,7 @@ proof fn extremes_merge(a: [Int], b: [Int]) {
   claim lowest_of(a + b) == min(lowest_of(a), lowest_of(b))
   claim highest_of(a + b) == max(highest_of(a), highest_of(b))
 
-  prove (a + b)[..a.size + b.size - 1] == a + b[..b.size - 1]
-
-  if b.size > 1 { extremes_merge(a, b[..b.size - 1]) } else { prove a + b[..0] == a }
+  if b.size > 1 { extremes_merge(a, b[..b.size - 1]) }
 }
 
 proof fn squares_fit(tally: Tally, values: [Int]) {
@@ -49,7 +48,6 @@ proof fn squares_fit(tally: Tally, values: [Int]) {
 
   claim 0 <= tally.squares.value() <= values.size * (1 << 126)
 
-  extremes_are_exact(values)
   squares_of_ints_fit(values)
 }
 
@@ -58,16 +56,7 @@ proof fn squares_of_ints_fit(values: [Int]) {
 
   claim 0 <= values.sum(v => v * v) <= values.size * (1 << 126)
 
-  if values.last() is some(last) {
-    squares_of_ints_fit(values[..values.size - 1])
-    square_fits(last)
-  }
-}
-
-proof fn square_fits(n: Int) {
-  require -(1 << 63) <= n <= 1 << 63
-
-  claim 0 <= n * n <= 1 << 126 by { cases n >= 0 }
+  if values.last() is some(last) { squares_of_ints_fit(values[..values.size - 1]) }
 }
 
 pub proof fn spread_is_exact(tally: Tally, run: Run, values: [Int]) {
