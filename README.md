@@ -42,8 +42,9 @@ A `Cut` has the `dropped` and the `kept` side of the boundary, each a `Run` with
 `sum` and `mean()`, and the `threshold` that the gap between those means exceeded. The window doesn't
 store its cuts, so keep the ones that you want.
 
-A `Spread` has the `lowest` and the `highest` of some values, and their standard `deviation`, dividing
-by the count. It describes just the values in that window, or that side of a cut, under either test.
+A `Spread` has the `lowest` and the `highest` of some values, and their standard `deviation`,
+dividing by the count. It describes just the values in that window, or that side of a cut, under
+either test.
 
 Counts, sums, lowests and highests are exact, but means, deviations and thresholds are floats.
 - A `mean()` is right to 14 digits. It's never outside the bounds, once they're converted to floats.
@@ -52,8 +53,8 @@ Counts, sums, lowests and highests are exact, but means, deviations and threshol
 - The tests round too. A gap may go either way if it's within `1e-14 * (high - low)` of the bounds
   test's threshold, or matches the spread test's to 9 digits. So may the choice between two
   boundaries that fail by the same amount, or very nearly.
-- If the values are close together and far from zero, a test can see a gap that the two `mean()`s are
-  too coarse to show. Use the sums there.
+- If the values are close together and far from zero, a test can see a gap that the two `mean()`s
+  are too coarse to show. Use the sums there.
 
 No call panics, except one that would add the stream's 2^63rd value. That's the one `panic` that
 `stet add` reports. Even so, a module that says `must not panic` can't add to a window or read its
@@ -82,9 +83,9 @@ and is half fixed and half an exponential wait. An error rate is a stream of 0s 
 | An error rate of 0.1% goes to 1% | not in 500,000 | 2,810 |
 
 **The spread test's confidence is approximate,** since it takes the range and the deviation that it
-has seen for the true ones. These are its false cuts in 10 million steady, independent values of each
-kind, as 100 streams of 100,000. Values that come in bursts aren't independent, and a burst may be
-cut as a shift.
+has seen for the true ones. These are its false cuts in 10 million steady, independent values of
+each kind, as 100 streams of 100,000. Values that come in bursts aren't independent, and a burst may
+be cut as a shift.
 
 | Cuts at a confidence of | 0.998 | 0.9 | 0.5 |
 |-|-:|-:|-:|
@@ -132,8 +133,8 @@ values are all equal is never cut.
 
 A small shift may never be cut, since only so many values came before it to show the old mean. Under
 the bounds test, after 1,000 steady values, that's any shift under 9% of the range. After 100,000
-it's 1%, and after a million it's 0.3%. The mean then only drifts toward the new level, as new values
-outnumber the old.
+it's 1%, and after a million it's 0.3%. The mean then only drifts toward the new level, as new
+values outnumber the old.
 
 An `add` takes a microsecond or two under the bounds test, and about three under the spread test. A
 window of 50 million values has about 100 buckets, which take about 10 kilobytes.
@@ -146,9 +147,11 @@ These hold for any stream and any settings, under either test. What's said of `a
 - Values are dropped only by the cuts that `add` returns. Each cut has the exact positions, counts
   and sums of the two sides of a boundary that failed the test.
 - When `add` returns, every boundary passes the test.
-- A window whose bounds are equal is never cut. Nor, under the spread test, is one whose values are.
+- A window whose bounds are equal is never cut. Under the spread test, nor is one whose values are
+  all equal.
 - The lowest and highest of a window, or of a side of a cut, are exactly those of its values. Its
-  deviation is worked out from exact sums over those values alone, and is exactly 0 if they're equal.
+  deviation is worked out from exact sums over those values alone, and is exactly 0 if they're
+  equal.
 - The spread test's `r` and `s` come from just the values in the window at the time, and it makes no
   use of the bounds.
 - Buckets hold 1, 2, 4, 8… values. There are four or five of each size below the largest, and at
@@ -161,19 +164,19 @@ These hold for any stream and any settings, under either test. What's said of `a
 
 Two proofs stop short, because the prover can't see inside `ln`, or the conversion to a float of a
 number that's beyond an Int.
-- **Each test is its formula above,** to 13 digits, for runs of any length. A cut's gap is above both
-  the formula and the cut's own `threshold`, each cut is at the worst failing boundary, and no gap
-  that's left is above the formula. This is about the gap and the formula as floats (formula.stet
-  and spread_formula.stet), where the range, `high - low` or `r`, isn't 0. It assumes that the
-  logarithm is from 1 to 100, that the range is from 1 to 1e20, and that the gap and `s` are from 0
-  to 1e20.
+- **Each test is its formula above,** to 13 digits, for runs of any length. A cut's gap is above
+  both the formula and the cut's own `threshold`, each cut is at the worst failing boundary, and no
+  gap that's left is above the formula. This is about the gap and the formula as floats
+  (formula.stet and spread_formula.stet), where the range, `high - low` or `r`, isn't 0. It assumes
+  that the logarithm is from 1 to 100, that the range is from 1 to 1e20, and that the gap and `s`
+  are from 0 to 1e20.
 - **A `mean()` is right to 14 digits,** if its sum fits in an Int.
 
 ## What's only tested
 - Those assumptions, at the extremes of the settings, counts and sums, and on generated ones.
-- That the bounds test's rounding is within 1e-14 of the range. It's judged by the exact gap, just where a
-  boundary begins to fail, for counts up to 2^62 and for bounds as wide as an Int. Some thresholds
-  are also compared with ones worked out to 40 digits.
+- That the bounds test's rounding is within 1e-14 of the range. It's judged by the exact gap, just
+  where a boundary begins to fail, for counts up to 2^62 and for bounds as wide as an Int. Some
+  thresholds are also compared with ones worked out to 40 digits.
 - That a `mean()` is as accurate when its sum is beyond an Int.
 - That a deviation, and the gap that the spread test sees, are right to 14 digits. They're compared
   with exact fractions, for counts and values as large as an Int. Some of that test's thresholds are
