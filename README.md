@@ -173,7 +173,8 @@ number that's beyond an Int.
 - **A `mean()` is right to 14 digits,** if its sum fits in an Int.
 
 ## What's only tested
-- Those assumptions, at the extremes of the settings, counts and sums, and on generated ones.
+- Those assumptions, at the extremes of the settings, counts and sums, and for the bounds test on
+  generated ones too.
 - That the bounds test's rounding is within 1e-14 of the range. It's judged by the exact gap, just
   where a boundary begins to fail, for counts up to 2^62 and for bounds as wide as an Int. Some
   thresholds are also compared with ones worked out to 40 digits.
