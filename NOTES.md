@@ -1,11 +1,10 @@
 # Notes
 
 ## Open questions
-- **May `Cut` gain fields one day?** Every cut has to give its sides' spreads, and today's programs
-  have to work unchanged. But any new field in `Cut` or `Run`, even one with a default, stops
-  `Cut { dropped, kept, threshold } = cut` from compiling, and changes how cuts compare and print. So
-  `add` returns what it always has, and `add_with_spreads` makes the same cuts and returns them with
-  their spreads. If that break is acceptable, the two calls can become one.
+- **May new bounds leave out a value that's still in the window?** The ticket doesn't say, and such
+  a change is refused. If the value stayed, the mean could be outside the bounds, at once or after a
+  later cut (rule 7), and the bounds test's confidence would be false (rule 3). Dropping or altering
+  it would break rules 1 to 3. So one far-out value holds the bounds open until a cut drops it.
 
 ## Rules that must always hold
 These hold under both the bounds test and the spread test.
@@ -13,10 +12,12 @@ These hold under both the bounds test and the spread test.
 2. Its count and its sum are exactly those of the values in it.
 3. Nothing is dropped unless a boundary failed the test at my confidence, and I get a true record of
    each cut.
-4. No failing boundary is overlooked: once a value has been added, every boundary passes.
+4. No failing boundary is overlooked: once a value has been added or the bounds have been changed,
+   every boundary passes.
 5. The number of buckets grows only with the logarithm of the window's length.
-6. A value outside my bounds is refused, and changes nothing.
-7. The mean that I'm given is never outside my bounds, and is the exact mean but for rounding.
+6. A value outside my current bounds is refused, and changes nothing.
+7. The mean that I'm given is never outside my current bounds, and is the exact mean but for
+   rounding.
 8. A lowest, highest or deviation describes just the values in that window or that side of a cut. A
    value that was dropped or refused leaves no trace in them, or in a later test.
 9. The lowest and highest are exact. The deviation is exactly 0 if the values are all equal, and
@@ -25,6 +26,13 @@ These hold under both the bounds test and the spread test.
 11. Under the spread test, the same accepted values give the same cuts whatever my bounds are.
 12. A program that was written before the spread test works unchanged, with the same cuts,
     thresholds and means.
+13. A change of bounds that's refused leaves the window just as it was, with its old bounds.
+14. A program that never changes a window's bounds works as it did before they could be changed,
+    with the same cuts, thresholds and speed.
 
 ## Other rules
 - The two bounds may be equal.
+- A change of bounds takes no position, and keeps the values, buckets, confidence and choice of test.
+  The window is then tested at once, as after an add, and the cuts are returned with their spreads.
+- A change is refused if its low is above its high, or else if a value in the window is outside it,
+  even one that the change's own cuts would have dropped. Values that were dropped earlier don't count.
