@@ -162,24 +162,31 @@ pub fn Window.add_with_spreads(edit self, value: Int) -> ignorable List<Detailed
   }
 
   @buckets.push(value)
+  cut_until_all_pass(@settings, edit @buckets)
+}
+
+// Cuts at the worst failing boundary until there's none, and returns the cuts in order.
+fn cut_until_all_pass(settings: Settings, edit buckets: Buckets) -> List<DetailedCut> {
+  proved require buckets.size() > 0
+  proved require every value in buckets.values() { settings.low <= value <= settings.high }
 
   var cuts = List<DetailedCut>()
   loop {
-    decreases @buckets.size()
+    decreases buckets.size()
 
-    test = @settings.test_for(@buckets)
-    boundary = worst_boundary(test, @buckets) else return cuts
-    (dropped, kept) = @buckets.sides(boundary)
-    proof judge.equal_values_pass(@settings, @buckets.values(), value, dropped, kept)
-    proof sum_is_in_bounds(dropped, @settings, @buckets.stream)
-    proof sum_is_in_bounds(kept, @settings, @buckets.stream)
+    test = settings.test_for(buckets)
+    boundary = worst_boundary(test, buckets) else return cuts
+    (dropped, kept) = buckets.sides(boundary)
+    proof judge.equal_values_pass(settings, buckets.values(), buckets.values()[0], dropped, kept)
+    proof sum_is_in_bounds(dropped, settings, buckets.stream)
+    proof sum_is_in_bounds(kept, settings, buckets.stream)
     cuts.push(DetailedCut {
       cut: Cut { dropped, kept, threshold: test.threshold(dropped, kept) },
-      dropped_spread: @buckets.spread(0, boundary),
-      kept_spread: @buckets.spread(boundary, @buckets.size()),
+      dropped_spread: buckets.spread(0, boundary),
+      kept_spread: buckets.spread(boundary, buckets.size()),
     })
 
-    @buckets.drop_before(boundary)
+    buckets.drop_before(boundary)
   }
 }
 
