@@ -16,7 +16,7 @@ import ./spreads
 pub type Window { settings: Settings, buckets: Buckets }
   // No failing boundary is overlooked.
   claim all_pass(@settings.test_of(@buckets.values()), @buckets)
-  claim every value in @buckets.stream { @settings.low <= value <= @settings.high }
+  claim every value in @buckets.values() { @settings.low <= value <= @settings.high }
   claim @settings.low <= @settings.high and 0.0 < @settings.confidence < 1.0
 
 // What a shift is measured against: the `:bounds`, or the `:spread` of the window's own values.
@@ -54,6 +54,21 @@ pub data OutOfBounds { value: Int, low: Int, high: Int }
 
 OutOfBounds is Shown {
   fn text(self) -> Text { "{@value} isn't between {@low} and {@high}" }
+}
+
+// Why a change of bounds was refused. `values_outside` has the spread of the window's values, whose
+// lowest and highest are the tightest bounds that it would accept. This isn't a case of BadSetting,
+// since programs that match on that would break.
+pub type BadBounds = low_above_high | values_outside(Spread)
+
+BadBounds is Shown {
+  fn text(self) -> Text {
+    match self {
+      :low_above_high => BadSetting.low_above_high.text()
+      :values_outside(held) =>
+        "the bounds must cover the window's values, which are from {held.lowest} to {held.highest}"
+    }
+  }
 }
 
 // Returns an empty window for values from `low` to `high`, inclusive. A lower confidence makes it
@@ -165,6 +180,20 @@ pub fn Window.add_with_spreads(edit self, value: Int) -> ignorable List<Detailed
   cut_until_all_pass(@settings, edit @buckets)
 }
 
+// Gives the window new bounds, tests it under them, and returns the cuts that this made, in order.
+// Usually there are none. The bounds have to cover the values that are in the window, or its mean
+// could leave them, and the bounds test could cut without the confidence that was chosen.
+pub fn Window.set_bounds(edit self, low: Int, high: Int) -> ignorable List<DetailedCut>
+    fails BadBounds {
+  if low > high { fail :low_above_high }
+  if @spread() is some(held) and not (low <= held.lowest and held.highest <= high) {
+    fail :values_outside(held)
+  }
+
+  @settings = Settings { ..@settings, low, high }
+  if @buckets.size() == 0 { [] } else { cut_until_all_pass(@settings, edit @buckets) }
+}
+
 // Cuts at the worst failing boundary until there's none, and returns the cuts in order.
 fn cut_until_all_pass(settings: Settings, edit buckets: Buckets) -> List<DetailedCut> {
   proved require buckets.size() > 0
@@ -231,6 +260,9 @@ fn worst_boundary(test: Test, buckets: Buckets) -> Int? {
 
   worst
 }
+
+// The low and the high bound that the window has now.
+pub fn Window.bounds(self) -> (Int, Int) { (@settings.low, @settings.high) }
 
 // The mean of the values in the window, or none before the first is added.
 pub fn Window.mean(self) -> F64? {

@@ -1,0 +1,133 @@
+// Changing the bounds of a window that's in use.
+
+import adwin { BadBounds, BadSetting, OutOfBounds, Run, Spread, TestKind, Window }
+import ./feeding { cuts_from, in_turn }
+
+test "wider bounds accept what was refused, and the window carries on" {
+  var window = Window.new(0, 100, test: each(TestKind.all))
+  for value in [10, 20, 30] { window.add(value) }
+  expect window.bounds() == (0, 100)
+  expect window.add(150) fails _
+
+  expect window.set_bounds(0, 200).is_empty() and window.bounds() == (0, 200)
+  window.add(150)
+  expect window.start() == 0 and window.count() == 4 and window.sum() == 210
+  expect window.add(201) fails OutOfBounds { value: 201, low: 0, high: 200 }
+}
+
+test "an empty window takes any bounds, but a low above the high is refused" {
+  var window = Window.new(0, 100, test: each(TestKind.all))
+  expect window.set_bounds(500, 600).is_empty() and window.mean() is none
+  expect window.add(50) fails OutOfBounds { value: 50, low: 500, high: 600 }
+  window.add(550)
+
+  expect window.set_bounds(600, 500) fails :low_above_high
+  expect window.bounds() == (500, 600) and window.mean() == 550.0
+}
+
+test "tighter bounds cut at once a shift that the wide ones hid" {
+  var window = Window.new(0, 30_000)
+  expect cuts_from(edit window, in_turn([90, 110], 1024) + in_turn([190, 210], 512)).is_empty()
+
+  [only] = window.set_bounds(0, 300) else panic("there should be one cut")
+  expect only.cut.kept.start == 1024 and only.cut.threshold.is_near(44.377_292, 1e-6)
+  expect only.dropped_spread == Spread { lowest: 90, highest: 110, deviation: 10.0 }
+  expect only.kept_spread == Spread { lowest: 190, highest: 210, deviation: 10.0 }
+  expect window.count() == 512 and window.mean() == 200.0 and window.spread() == only.kept_spread
+  expect window.set_bounds(0, 300).is_empty()
+}
+
+test "one change can cause two cuts" {
+  var window = Window.new(0, 30_000)
+  values = in_turn([0], 1024) + in_turn([60], 256) + in_turn([100], 256)
+  expect cuts_from(edit window, values).is_empty()
+
+  [first, second] = window.set_bounds(0, 100) else panic("there should be two cuts")
+  expect first.cut.kept.start == 1024 and first.cut.threshold.is_near(14.792_431, 1e-6)
+  expect second.cut.kept.start == 1280 and second.cut.threshold.is_near(23.250_695, 1e-6)
+  expect window.count() == 256 and window.sum() == 25_600
+}
+
+test "the bounds test measures later shifts against the new bounds" {
+  var window = Window.new(0, 100)
+  expect cuts_from(edit window, in_turn([20], 1000)).is_empty()
+  var unchanged = copy window
+  expect window.set_bounds(0, 150).is_empty()
+
+  [(added, only)] = cuts_from(edit window, in_turn([80], 500)) else panic("there should be one cut")
+  expect added == 48 and only.cut.kept == Run { start: 1000, count: 48, sum: 48 * 80 }
+  expect only.cut.threshold.is_near(59.793_017, 1e-6)
+  expect cuts_from(edit unchanged, in_turn([80], 500)).map(found => found.0) == [21]
+}
+
+test "the spread test cuts just as it would without the change" {
+  var window = Window.new(0, 30_000, test: :spread)
+  expect cuts_from(edit window, in_turn([90, 110], 10_000)).is_empty()
+  var unchanged = copy window
+  expect window.set_bounds(0, 250).is_empty()
+
+  later = in_turn([190, 210], 1000)
+  [(added, only)] = cuts_from(edit window, later) else panic("there should be one cut")
+  expect added == 13 and only.cut.kept.start == 10_000
+  expect only.cut.threshold.is_near(96.559_136, 1e-6)
+  expect cuts_from(edit unchanged, later) == [(added, only)]
+}
+
+test "the new bounds needn't cover values that were dropped" {
+  var window = Window.new(0, 100)
+  _ = cuts_from(edit window, in_turn([20], 1000) + in_turn([80], 500))
+  expect window.set_bounds(70, 90).is_empty()
+  expect window.start() == 1000 and window.count() == 500 and window.mean() == 80.0
+  expect window.add(20) fails OutOfBounds { value: 20, low: 70, high: 90 }
+}
+
+// All but the last of these cover the mean.
+test "bounds that leave out a value in the window are refused, and change nothing" {
+  var window = Window.new(0, 100, test: each(TestKind.all))
+  for value in [50, 10, 90, 50] { window.add(value) }
+  held = window.spread() else panic("it has values")
+
+  (low, high) = each((11, 90), (10, 89), (50, 50), (11, 1000), (200, 300))
+  expect window.set_bounds(low, high) fails :values_outside(held)
+  expect window.bounds() == (0, 100) and window.spread() == held
+  expect window.start() == 0 and window.count() == 4 and window.sum() == 200
+  expect window.set_bounds(held.lowest, held.highest).is_empty()
+}
+
+test "a value counts even if the change would have cut it" {
+  var window = Window.new(0, 30_000)
+  expect cuts_from(edit window, in_turn([1000], 1024) + in_turn([100], 512)).is_empty()
+  expect window.set_bounds(0, 200) fails :values_outside(_)
+  expect window.bounds() == (0, 30_000) and window.count() == 1536
+
+  // Two changes get there, since the first one's cut drops it.
+  expect window.set_bounds(0, 1000).size == 1 and window.set_bounds(0, 200).is_empty()
+}
+
+test "equal values aren't cut, whether the bounds become equal or as wide as an Int" {
+  (least, most) = (Int.min_value(), Int.max_value())
+  value = each(least, 7, 1_000_000_000_000_001, most)
+  var window = Window.new(least, most, 0.01, each(TestKind.all))
+  for (low, high) in [
+    (value, value),
+    (least, value),
+    (value, most),
+    (least, most),
+    (value, value),
+  ] {
+    expect window.set_bounds(low, high).is_empty()
+    expect cuts_from(edit window, in_turn([value], 200)).is_empty()
+  }
+
+  expect window.count() == 1000 and window.mean() == F64(value)
+}
+
+test "a refused change says why" {
+  expect "{BadBounds.low_above_high}" == "the low bound is above the high one"
+  expect "{BadBounds.values_outside(Spread { lowest: -3, highest: 9, deviation: 6.0 })}"
+    == "the bounds must cover the window's values, which are from -3 to 9"
+}
+
+test "a program that never changes its bounds still has just two bad settings to match" {
+  expect BadSetting.all == [:low_above_high, :confidence_out_of_range]
+}
