@@ -185,6 +185,52 @@ pub fn Window.add_with_spreads(edit self, value: Int) -> ignorable List<Detailed
 // could leave them, and the bounds test could cut without the confidence that was chosen.
 pub fn Window.set_bounds(edit self, low: Int, high: Int) -> ignorable List<DetailedCut>
     fails BadBounds {
+  claim succeeds == (low <= high and (old self).holds_only_between(low, high))
+  claim if low > high { fails :low_above_high }
+  claim if fails BadBounds.values_outside(held) { held.describes(@stream()[@start()..]) }
+  claim if fails { identical(self, old self) }
+  claim if succeeds {
+    identical(@settings, Settings { ..old @settings, low, high })
+  }
+
+  claim @bounds() == if succeeds { (low, high) } else { (old self).bounds() }
+
+  // The change isn't a value, and only its cuts alter the buckets.
+  claim @stream() == (old self).stream()
+  claim if succeeds and result.is_empty() { identical(@buckets, old @buckets) }
+
+  // Under the new bounds, all that `add_with_spreads` says of its cuts holds of these.
+  claim if succeeds {
+    every detailed in result { has_true_spreads(detailed, @stream()) }
+  }
+
+  claim if succeeds { lead_from_to(records(result), (old self).start(), @start()) }
+  claim if succeeds {
+    every cut in records(result) { is_justified(cut, @settings, @stream()) }
+  }
+
+  claim if succeeds {
+    every cut in records(result) { exceeds_threshold(cut, @settings, @stream()) }
+  }
+
+  claim every boundary in 1..@buckets.size() { is_within_threshold(@test(), @buckets, boundary) }
+  claim before Buckets.drop_before(held, boundary) {
+    fails_by_most(Settings { ..old @settings, low, high }.test_of(held.values()), held, boundary)
+  }
+
+  // No history is lost to a change that gives the test nothing new to judge by.
+  claim if succeeds and (@settings.test == :spread or (low, high) == (old self).bounds()) {
+    result.is_empty()
+  }
+
+  claim if succeeds and low == high { result.is_empty() }
+  claim terminates
+  claim never panics
+
+  if @buckets.size() > 0 {
+    proof spreads.extremes_are_exact(@buckets.values())
+  }
+
   if low > high { fail :low_above_high }
   if @spread() is some(held) and not (low <= held.lowest and held.highest <= high) {
     fail :values_outside(held)
@@ -201,6 +247,7 @@ fn cut_until_all_pass(settings: Settings, edit buckets: Buckets) -> List<Detaile
 
   var cuts = List<DetailedCut>()
   loop {
+    invariant lead_from_to(records(cuts), (old buckets).start(), buckets.start())
     decreases buckets.size()
 
     test = settings.test_for(buckets)
@@ -262,7 +309,12 @@ fn worst_boundary(test: Test, buckets: Buckets) -> Int? {
 }
 
 // The low and the high bound that the window has now.
-pub fn Window.bounds(self) -> (Int, Int) { (@settings.low, @settings.high) }
+pub fn Window.bounds(self) -> (Int, Int) {
+  claim @holds_only_between(result.0, result.1)
+  claim never panics
+
+  (@settings.low, @settings.high)
+}
 
 // The mean of the values in the window, or none before the first is added.
 pub fn Window.mean(self) -> F64? {
@@ -351,6 +403,10 @@ spec fn Window.holds_only(self, only: Int) -> Bool {
   every value in @buckets.values() { value == only }
 }
 
+spec fn Window.holds_only_between(self, low: Int, high: Int) -> Bool {
+  every value in @buckets.values() { low <= value <= high }
+}
+
 spec fn records(cuts: [DetailedCut]) -> [Cut] { cuts.map(detailed => detailed.cut) }
 
 spec fn passes(test: Test, buckets: Buckets, boundary: Int) -> Bool {
@@ -435,7 +491,8 @@ spec fn is_within_threshold(test: Test, buckets: Buckets, boundary: Int) -> Bool
 }
 
 proof fn sum_is_in_bounds(run: Run, settings: Settings, stream: [Int]) {
-  require run.describes(stream), every value in stream { settings.low <= value <= settings.high }
+  require run.describes(stream)
+  require every value in stream[run.start..run.end()] { settings.low <= value <= settings.high }
 
   claim settings.low * run.count <= run.sum <= settings.high * run.count
 }
