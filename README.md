@@ -32,6 +32,8 @@ demo/main.stet follows a noisy error rate through an outage. Build and run it wi
 | `Window.new(low, high, confidence = 0.998, test = :bounds)` | Makes an empty window for Ints from `low` to `high`. `test` is a `TestKind`, either `:bounds` or `:spread` (see "Which test to choose"). It fails with `BadSetting` if `low > high`, or unless `0 < confidence < 1`. |
 | `add(value)` | Adds the next value, and returns the list of cuts that it caused, which is usually empty. It fails with `OutOfBounds` for a value outside the bounds. |
 | `add_with_spreads(value)` | Does the same, and returns each cut as a `DetailedCut`, which has the `cut`, its `dropped_spread` and its `kept_spread`. |
+| `set_bounds(low, high)` | Gives the window new bounds, and returns the `DetailedCut`s that this caused, usually none. It fails with `BadBounds` if `low > high`, or if a value in the window is outside them (see "Changing the bounds"). |
+| `bounds()` | The bounds that it has now, as `(low, high)`. |
 | `mean()` | The window's mean, or none if nothing has been added. |
 | `spread()` | The window's `Spread`, or none if nothing has been added. |
 | `count()`, `sum()` | The window's length, and its exact sum as an i128. |
@@ -47,7 +49,8 @@ dividing by the count. It describes just the values in that window, or that side
 either test.
 
 Counts, sums, lowests and highests are exact, but means, deviations and thresholds are floats.
-- A `mean()` is right to 14 digits. It's never outside the bounds, once they're converted to floats.
+- A `mean()` is right to 14 digits. It's never outside the window's current bounds, once they're
+  converted to floats.
 - A `deviation` is exactly 0 if the values are all equal, and otherwise right to at least 9 digits,
   however far they are from zero. The spread test's thresholds are as good.
 - The tests round too. A gap may go either way if it's within `1e-14 * (high - low)` of the bounds
@@ -60,6 +63,41 @@ No call panics, except one that would add the stream's 2^63rd value. That's the 
 `stet add` reports. Even so, a module that says `must not panic` can't add to a window or read its
 numbers, since that line refuses the `panic`, and guards that rest on this package's claims. Write
 `must only panic explicitly` there. A function that only reads a window can `claim never panics`.
+
+## Changing the bounds
+You can change a window's bounds as often as you like, under either test. It keeps its values,
+positions, buckets, confidence and choice of test. From then on the new bounds decide which values
+are refused, and the bounds test measures shifts against them.
+
+```stet
+import stats/adwin { Window }
+
+fn main() {
+  var window = Window.new(0, 30_000)  // These are so wide that they hide the shift.
+  for i in 0..1536 { window.add(if i < 1024 { 100 } else { 200 }) }
+
+  for found in window.set_bounds(0, 300) {
+    Console.print("cut at {found.cut.kept.start}, keeping values up to {found.kept_spread.highest}")
+  }
+
+  window.set_bounds(0, 150) catch e { Console.print("refused: {e}") }
+
+  (low, high) = window.bounds()
+  Console.print("the bounds are {low} and {high}, and the window has {window.count()} values")
+}
+```
+```text
+cut at 1024, keeping values up to 200
+refused: the bounds must cover the window's values, which are from 200 to 200
+the bounds are 0 and 300, and the window has 512 values
+```
+- **The window is tested at once,** as it is after an `add`, so tighter bounds may cut it. Under the
+  spread test a change never cuts. Wider bounds don't bring back what was dropped.
+- **The new bounds must cover the values that are in the window,** from `spread()`'s `lowest` to its
+  `highest`. Otherwise the mean could leave them, and the bounds test's confidence would be false.
+  So one far-out value holds the bounds open until a cut drops it.
+- **A change that's refused leaves the window as it was.** Its `BadBounds` is `:low_above_high`, or
+  `:values_outside(spread)` with the window's spread.
 
 ## Which test to choose
 **The bounds test,** which is the default, measures a shift against `high - low`. Choose it if your
@@ -102,9 +140,9 @@ fade with age, but counts until a cut drops it. With one among the 100,000 stead
 | 100 ms going to 200 is cut after | 115 | 450 | 1,444 | 4,547 |
 
 ## When it cuts
-Values are kept in buckets of 1, 2, 4, 8… values, with at most five of each size. After each `add`,
-every boundary between two buckets is tested. With `n0` values on its older side and `n1` on its
-newer, it fails the bounds test if their means are further apart than
+Values are kept in buckets of 1, 2, 4, 8… values, with at most five of each size. After each `add`
+or `set_bounds`, every boundary between two buckets is tested. With `n0` values on its older side
+and `n1` on its newer, it fails the bounds test if their means are further apart than
 
     (high - low) * sqrt((1/n0 + 1/n1) / 2 * ln(4 * (n0 + n1) / (1 - confidence)))
 
@@ -136,17 +174,18 @@ the bounds test, after 1,000 steady values, that's any shift under 9% of the ran
 it's 1%, and after a million it's 0.3%. The mean then only drifts toward the new level, as new
 values outnumber the old.
 
-An `add` takes a microsecond or two under the bounds test, and about three under the spread test. A
-window of 50 million values has about 100 buckets, which take about 10 kilobytes.
+An `add` takes a microsecond or two under the bounds test, and about three under the spread test.
+`set_bounds` takes about as long. A window of 50 million values has about 100 buckets, which take
+about 10 kilobytes.
 
 ## What's proved
 These hold for any stream and any settings, under either test. What's said of `add` holds for
-`add_with_spreads` too.
+`add_with_spreads` too. "The bounds" are those that the window has at the time.
 - The window is an unbroken run of the newest values, and the latest is always in it. Its count and
   sum are exactly theirs.
-- Values are dropped only by the cuts that `add` returns. Each cut has the exact positions, counts
-  and sums of the two sides of a boundary that failed the test.
-- When `add` returns, every boundary passes the test.
+- Values are dropped only by the cuts that `add` and `set_bounds` return. Each cut has the exact
+  positions, counts and sums of the two sides of a boundary that failed the test.
+- When `add` or `set_bounds` returns, every boundary passes the test.
 - A window whose bounds are equal is never cut. Under the spread test, nor is one whose values are
   all equal.
 - The lowest and highest of a window, or of a side of a cut, are exactly those of its values. Its
@@ -159,8 +198,13 @@ These hold for any stream and any settings, under either test. What's said of `a
 - The window's `mean()` is within the bounds. Every `mean()`, a cut's too, is between the whole
   numbers on either side of the exact mean. Both are said of those numbers as floats.
 - A value is refused exactly when it's outside the bounds, and then nothing changes.
-- `add` always ends, and doesn't overflow or panic before a stream has 2^63 values. `Window.new` and
-  the calls that read a window or a run never do.
+- A change of bounds is refused exactly when its low is above its high or a value in the window is
+  outside it, and then nothing changes. So every value in the window is within the bounds.
+- Otherwise `bounds()` gives the new bounds, and the confidence and the choice of test stay. The
+  change takes no position, and leaves the buckets as they were unless it cuts. It never cuts under
+  the spread test, or if the bounds are the same as before.
+- `add` and `set_bounds` always end. `add` doesn't overflow or panic before a stream has 2^63
+  values. `Window.new`, `set_bounds` and the calls that read a window or a run never do.
 
 Two proofs stop short, because the prover can't see inside `ln`, or the conversion to a float of a
 number that's beyond an Int.
@@ -183,13 +227,13 @@ number that's beyond an Int.
   with exact fractions, for counts and values as large as an Int. Some of that test's thresholds are
   compared with ones worked out to 40 digits.
 - That under each test, the window makes the same cuts and gives the same spreads as a slow ADWIN
-  that keeps every value, on streams of up to 2,000 values.
+  that keeps every value, on streams of up to 2,000 values, and on some whose bounds keep changing.
 - That two windows with different bounds make the same cuts under the spread test.
 - That code that was written before there were spreads can still build, compare, print and take
   apart a `Cut`.
 - That a constant stream and a fair coin aren't cut, and that a coin that changes is noticed soon.
   The bounds test's chance of a false cut is the paper's result, and isn't proved here.
-- This page's example, and its table of the bounds test's delays. Scripts in test/ read them from
+- This page's examples, and its table of the bounds test's delays. Scripts in test/ read them from
   here and run them. slow/readme_trials.stet does the same for the three tables in "Which test to
   choose". It takes five minutes, so it's only run by hand.
 

@@ -16,7 +16,7 @@ import ./spreads
 pub type Window { settings: Settings, buckets: Buckets }
   // No failing boundary is overlooked.
   claim all_pass(@settings.test_of(@buckets.values()), @buckets)
-  claim every value in @buckets.values() { @settings.low <= value <= @settings.high }
+  claim are_in_bounds(@settings, @buckets)
   claim @settings.low <= @settings.high and 0.0 < @settings.confidence < 1.0
 
 // What a shift is measured against: the `:bounds`, or the `:spread` of the window's own values.
@@ -242,8 +242,23 @@ pub fn Window.set_bounds(edit self, low: Int, high: Int) -> ignorable List<Detai
 
 // Cuts at the worst failing boundary until there's none, and returns the cuts in order.
 fn cut_until_all_pass(settings: Settings, edit buckets: Buckets) -> List<DetailedCut> {
-  proved require buckets.size() > 0
-  proved require every value in buckets.values() { settings.low <= value <= settings.high }
+  proved require buckets.size() > 0, are_in_bounds(settings, buckets)
+
+  claim all_pass(settings.test_of(buckets.values()), buckets)
+  claim are_in_bounds(settings, buckets) and buckets.stream == old buckets.stream
+  claim if result.is_empty() { identical(buckets, old buckets) }
+  claim every detailed in result { has_true_spreads(detailed, buckets.stream) }
+  claim lead_from_to(records(result), (old buckets).start(), buckets.start())
+  claim every cut in records(result) { is_justified(cut, settings, buckets.stream) }
+  claim every cut in records(result) { exceeds_threshold(cut, settings, buckets.stream) }
+
+  // When there are no cuts.
+  spec values = (old buckets).values()
+  claim if all_pass(settings.test_of(values), old buckets) { result.is_empty() }
+  claim if settings.low == settings.high { result.is_empty() }
+  claim if settings.test == :spread and (every value in values { value == values[0] }) {
+    result.is_empty()
+  }
 
   var cuts = List<DetailedCut>()
   loop {
@@ -405,6 +420,14 @@ spec fn Window.holds_only(self, only: Int) -> Bool {
 
 spec fn Window.holds_only_between(self, low: Int, high: Int) -> Bool {
   every value in @buckets.values() { low <= value <= high }
+}
+
+// Every value that's still held is within the bounds. It's said by position in the stream, which
+// the prover follows through a push or a drop much sooner than it does a slice.
+spec fn are_in_bounds(settings: Settings, buckets: Buckets) -> Bool {
+  every at in buckets.start()..buckets.stream.size {
+    settings.low <= buckets.stream[at] <= settings.high
+  }
 }
 
 spec fn records(cuts: [DetailedCut]) -> [Cut] { cuts.map(detailed => detailed.cut) }
