@@ -82,6 +82,8 @@ pub proof fn equal_values_have_no_deviation(values: [Int]) {
 
   spec only = lowest_of(values)
   extremes_are_exact(values)
+
+  // Every value is that one, so the mean is too, and none is any distance from it.
   prove every value in values { value == only }
   prove values.sum() == only * values.size
   prove (values.sum() + values.size / 2).floor_div(values.size) == only
