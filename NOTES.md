@@ -32,7 +32,8 @@ These hold under both the bounds test and the spread test.
 
 ## Other rules
 - The two bounds may be equal.
-- A change of bounds takes no position, and keeps the values, buckets, confidence and choice of test.
-  The window is then tested at once, as after an add, and the cuts are returned with their spreads.
+- A change of bounds takes no position, and keeps the values, buckets, confidence and choice of
+  test. The window is then tested at once, as after an add, and the cuts come with their spreads.
 - A change is refused if its low is above its high, or else if a value in the window is outside it,
-  even one that the change's own cuts would have dropped. Values that were dropped earlier don't count.
+  even one that the change's own cuts would have dropped. Values that were already dropped don't
+  count.
