@@ -181,48 +181,66 @@ about 10 kilobytes.
 ## What's proved
 These hold for any stream and any settings, under either test. What's said of `add` holds for
 `add_with_spreads` too. "The bounds" are those that the window has at the time.
-- The window is an unbroken run of the newest values, and the latest is always in it. Its count and
-  sum are exactly theirs.
+
+**The window**
+- It's an unbroken run of the newest values, and the latest is always in it. Its count and sum are
+  exactly theirs.
+- Every value in it is within the bounds. So is its `mean()`, once the bounds are converted to
+  floats.
+- Its buckets hold 1, 2, 4, 8… values. There are four or five of each size below the largest. In
+  all, there are at most five for each binary digit of its count.
+
+**Cuts**
 - Values are dropped only by the cuts that `add` and `set_bounds` return. Each cut has the exact
   positions, counts and sums of the two sides of a boundary that failed the test.
 - When `add` or `set_bounds` returns, every boundary passes the test.
 - A window whose bounds are equal is never cut. Under the spread test, nor is one whose values are
   all equal.
-- The lowest and highest of a window, or of a side of a cut, are exactly those of its values. Its
-  deviation is worked out from exact sums over those values alone, and is exactly 0 if they're
-  equal.
-- The spread test's `r` and `s` come from just the values in the window at the time, and it makes no
-  use of the bounds.
-- Buckets hold 1, 2, 4, 8… values. There are four or five of each size below the largest, and at
-  most five for each binary digit of the window's count.
-- The window's `mean()` is within the bounds. Every `mean()`, a cut's too, is between the whole
-  numbers on either side of the exact mean. Both are said of those numbers as floats.
+- The spread test's `r` and `s` come from just the values that are in the window at the time. It
+  makes no use of the bounds.
+
+**Means and spreads,** of the window or of either side of a cut
+- The lowest and highest are exact.
+- The deviation comes from those values alone, and is exactly 0 if they're equal. How accurate it is
+  otherwise is only tested.
+- A `mean()` is right to 14 digits if the sum fits in an Int. For a larger sum that's only tested.
+- Whatever the sum, a `mean()` is between the whole numbers on either side of the exact mean, once
+  they're converted to floats.
+
+**Refusals and changes of bounds**
 - A value is refused exactly when it's outside the bounds, and then nothing changes.
 - A change of bounds is refused exactly when its low is above its high or a value in the window is
-  outside it, and then nothing changes. So every value in the window is within the bounds.
-- Otherwise `bounds()` gives the new bounds, and the confidence and the choice of test stay. The
-  change takes no position, and leaves the buckets as they were unless it cuts. It never cuts under
-  the spread test, or if the bounds are the same as before.
-- `add` and `set_bounds` always end. `add` doesn't overflow or panic before a stream has 2^63
-  values. `Window.new`, `set_bounds` and the calls that read a window or a run never do.
+  outside it, and then nothing changes.
+- An accepted change sets the new bounds, keeps the confidence and the choice of test, and takes no
+  position. It leaves the buckets as they were unless it cuts.
+- A change never cuts under the spread test, or if the bounds are the same as before.
 
-Two proofs stop short, because the prover can't see inside `ln`, or the conversion to a float of a
-number that's beyond an Int.
-- **Each test is its formula above,** to 13 digits, for runs of any length. A cut's gap is above
-  both the formula and the cut's own `threshold`, each cut is at the worst failing boundary, and no
-  gap that's left is above the formula. This is about the gap and the formula as floats
-  (formula.stet and spread_formula.stet), where the range, `high - low` or `r`, isn't 0. It assumes
-  that the logarithm is from 1 to 100, that the range is from 1 to 1e20, and that the gap and `s`
-  are from 0 to 1e20.
-- **A `mean()` is right to 14 digits,** if its sum fits in an Int.
+**Panics**
+- `add` and `set_bounds` always end.
+- `add` doesn't overflow or panic before a stream has 2^63 values. `Window.new`, `set_bounds` and
+  the calls that read a window or a run never do.
+
+**The formulas, in part.** Above, "the test" is the one that the code works out in floats. It's
+proved to match the formula in "When it cuts" to 13 digits, for runs of any length. To that
+precision:
+- A cut's gap is above both the formula and the cut's own `threshold`.
+- Each cut is at the worst failing boundary.
+- No gap that's left is above the formula.
+
+That proof leaves two things to tests:
+- It starts from the gap and `s` after they've been rounded to floats, and doesn't show how near
+  those are to the exact ones.
+- It assumes that the logarithm is from 1 to 100, that the range (`high - low` or `r`) is from 1 to
+  1e20, and that the gap and `s` are from 0 to 1e20. The prover can't see inside `ln`, or follow a
+  very large number into a float. A range of 0 needs no formula, since such a window is never cut.
 
 ## What's only tested
-- Those assumptions, at the extremes of the settings, counts and sums, and for the bounds test on
-  generated ones too.
+- That the formulas' assumptions hold, at the extremes of the settings, counts and sums, and for the
+  bounds test on generated ones too.
 - That the bounds test's rounding is within 1e-14 of the range. It's judged by the exact gap, just
   where a boundary begins to fail, for counts up to 2^62 and for bounds as wide as an Int. Some
   thresholds are also compared with ones worked out to 40 digits.
-- That a `mean()` is as accurate when its sum is beyond an Int.
+- That a `mean()` is right to 14 digits when its sum is beyond an Int.
 - That a deviation, and the gap that the spread test sees, are right to 14 digits. They're compared
   with exact fractions, for counts and values as large as an Int. Some of that test's thresholds are
   compared with ones worked out to 40 digits.
