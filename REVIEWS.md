@@ -1,5 +1,66 @@
 # Reviews
 
+## 2027-01-07, a second look, at upgrading and at other builds
+**One bug found.** It stops an importer's release, and gives no wrong answer.
+
+### Bug: a program that never changes its bounds can no longer be released
+The input is this program, which imports the package as README.md says:
+
+```stet
+import stats/adwin { Cut, Window }
+
+fn last_cuts(values: [Int], last: Int) -> List<Cut> {
+  claim if succeeds { every cut in result { cut.dropped.sum >= 0 } }
+
+  var window = Window.new(0, 100)
+  for value in values { window.add(value) }
+  window.add(last)
+}
+
+fn main() { Console.print("{last_cuts([20], 80).size}") }
+```
+- **The right answer** is that `stet release` passes, as it does with the package from before bounds
+  could be changed (799dda0). The claim is true, since every value is from 0 to 100. The program
+  never calls `set_bounds`, so by the ticket's second rule and NOTES.md's rule 14 it must work as it
+  did. The claim also proves with the package from before the spread test (db10e95), so rule 12 is
+  broken too.
+- **What it did** with today's package: `release: FAILED: the claim at src/main.stet:4 isn't
+  proved.` That happens in a new project, and in one that had been released and then ran `stet add`
+  again. `stet prove --thorough` fails too.
+- `cut.kept.sum >= 0` and `cut.dropped.sum <= 100 * cut.dropped.count` also proved before and don't
+  now. Nor does `prove cut.dropped.sum >= 0` in the loop of README.md's first example.
+- The program still builds and prints the same. It proves again if its author adds
+  `invariant every v in window.stream() { v >= 0 }` to the loop, but nothing tells them so.
+
+### What was tried
+All of it went through programs that import the package, and aren't committed.
+- One old program on the package from before each of the last two tickets, and on today's. In 6
+  million calls, the 5,264 cuts, their thresholds and every mean were the same to the bit.
+  Changeable bounds cost no time on a steady stream, one that keeps cutting, or a million tiny
+  windows.
+- Seven functions with an importer's own claims, on the same three versions. Only the one above
+  stopped proving.
+- Optimized, development, JavaScript and WebAssembly builds of one caller, under both tests and with
+  changing bounds. All 549 cuts and 677 spreads were the same to the last digit. That caller took 70
+  times as long in JavaScript as in the optimized build, and twice as long in WebAssembly.
+- Cuts of the largest values through JSON and back, eight tasks that add to one window and change
+  its bounds, a window in an importer's own tests, and the package's own `stet release`.
+- README.md's numbers that the gate doesn't check. slow/readme_trials.stet gives all three tables.
+  The shifts that are "never cut" weren't cut in 6 to 40 million values, and ones a little larger
+  were. A window of 50 million values had 104 buckets, and each copy of it took 13 kilobytes.
+- 1,200 single steps, none of which was cut twice. Also ramps, square waves, sawteeth, and error
+  rates that fall to 0 or rise from it.
+- Six kinds of steady stream, a million values of each, heavy tails among them. There was no false
+  cut under the spread test, or under the bounds test with the tightest bounds set before every add.
+
+### For the owner to decide
+The four questions in the review below still stand.
+
+5. **Should a window be able to outlive its program?** Its cuts can be saved, but a record that
+   holds a `Window` can't be `Json`, and no call gives its buckets or rebuilds it. So a service that
+   restarts loses the history and counts positions from 0 again, which is the loss that the ticket
+   complains of. The spec doesn't ask for this, and README.md doesn't warn of it.
+
 ## 2027-01-07, after bounds became changeable
 **No bug found.**
 
