@@ -29,6 +29,8 @@ These hold under both the bounds test and the spread test.
 13. A change of bounds that's refused leaves the window just as it was, with its old bounds.
 14. A program that never changes a window's bounds works as it did before they could be changed,
     with the same cuts, thresholds and speed.
+15. Both sides of every cut lie within the bounds that the window has at the time, and a program
+    that imports the package can prove that from the bounds that it chose.
 
 ## Other rules
 - The two bounds may be equal.

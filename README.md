@@ -193,6 +193,9 @@ These hold for any stream and any settings, under either test. What's said of `a
 **Cuts**
 - Values are dropped only by the cuts that `add` and `set_bounds` return. Each cut has the exact
   positions, counts and sums of the two sides of a boundary that failed the test.
+- Both sides of a cut are within the bounds. A side's sum is from `low * count` to `high * count`.
+  Its lowest and highest are from `low` to `high`, and so is its `mean()`, once those are converted
+  to floats. Your own claims can rest on this, with no loop invariant, as tests/importer.stet shows.
 - When `add` or `set_bounds` returns, every boundary passes the test.
 - A window whose bounds are equal is never cut. Under the spread test, nor is one whose values are
   all equal.
@@ -249,6 +252,7 @@ That proof leaves two things to tests:
 - That two windows with different bounds make the same cuts under the spread test.
 - That code that was written before there were spreads can still build, compare, print and take
   apart a `Cut`.
+- That a new project that adds the package can prove its own claims about a cut's bounds.
 - That a constant stream and a fair coin aren't cut, and that a coin that changes is noticed soon.
   The bounds test's chance of a false cut is the paper's result, and isn't proved here.
 - This page's examples, and its table of the bounds test's delays. Scripts in test/ read them from

@@ -103,6 +103,12 @@ pub fn Window.add(edit self, value: Int) -> ignorable List<Cut> fails OutOfBound
     every cut in result { is_justified(cut, @settings, @stream()) }
   }
 
+  // Both sides of each cut are within the bounds. Callers' proofs need this said here, since
+  // Window's own claims don't cover the values that it has dropped.
+  claim if succeeds {
+    every cut in result { cut_is_in_bounds(cut, @settings) }
+  }
+
   // By README.md's formula, each cut's gap was too large, and no gap that's left is.
   claim if succeeds {
     every cut in result { exceeds_threshold(cut, @settings, @stream()) }
@@ -140,6 +146,11 @@ pub fn Window.add_with_spreads(edit self, value: Int) -> ignorable List<Detailed
 
   claim if succeeds {
     every detailed in result { has_true_spreads(detailed, @stream()) }
+  }
+
+  // Both sides of each cut are within the bounds, and so are their lowests and highests.
+  claim if succeeds {
+    every detailed in result { details_are_in_bounds(detailed, @settings) }
   }
 
   // The cuts account for all that was dropped, and each was called for.
@@ -204,6 +215,10 @@ pub fn Window.set_bounds(edit self, low: Int, high: Int) -> ignorable List<Detai
     every detailed in result { has_true_spreads(detailed, @stream()) }
   }
 
+  claim if succeeds {
+    every detailed in result { details_are_in_bounds(detailed, @settings) }
+  }
+
   claim if succeeds { lead_from_to(records(result), (old self).start(), @start()) }
   claim if succeeds {
     every cut in records(result) { is_justified(cut, @settings, @stream()) }
@@ -248,6 +263,7 @@ fn cut_until_all_pass(settings: Settings, edit buckets: Buckets) -> List<Detaile
   claim are_in_bounds(settings, buckets) and buckets.stream == old buckets.stream
   claim if result.is_empty() { identical(buckets, old buckets) }
   claim every detailed in result { has_true_spreads(detailed, buckets.stream) }
+  claim every detailed in result { details_are_in_bounds(detailed, settings) }
   claim lead_from_to(records(result), (old buckets).start(), buckets.start())
   claim every cut in records(result) { is_justified(cut, settings, buckets.stream) }
   claim every cut in records(result) { exceeds_threshold(cut, settings, buckets.stream) }
@@ -269,8 +285,8 @@ fn cut_until_all_pass(settings: Settings, edit buckets: Buckets) -> List<Detaile
     boundary = worst_boundary(test, buckets) else return cuts
     (dropped, kept) = buckets.sides(boundary)
     proof judge.equal_values_pass(settings, buckets.values(), buckets.values()[0], dropped, kept)
-    proof sum_is_in_bounds(dropped, settings, buckets.stream)
-    proof sum_is_in_bounds(kept, settings, buckets.stream)
+    proof side_is_in_bounds(dropped, settings, buckets.stream)
+    proof side_is_in_bounds(kept, settings, buckets.stream)
     cuts.push(DetailedCut {
       cut: Cut { dropped, kept, threshold: test.threshold(dropped, kept) },
       dropped_spread: buckets.spread(0, boundary),
@@ -513,11 +529,36 @@ spec fn is_within_threshold(test: Test, buckets: Buckets, boundary: Int) -> Bool
     or formula.is_at_most(test.formula_gap(older, newer), test.formula_threshold(older, newer))
 }
 
-proof fn sum_is_in_bounds(run: Run, settings: Settings, stream: [Int]) {
+spec fn cut_is_in_bounds(cut: Cut, settings: Settings) -> Bool {
+  run_is_in_bounds(cut.dropped, settings) and run_is_in_bounds(cut.kept, settings)
+}
+
+spec fn details_are_in_bounds(detailed: DetailedCut, settings: Settings) -> Bool {
+  (dropped, kept) = (detailed.dropped_spread, detailed.kept_spread)
+  cut_is_in_bounds(detailed.cut, settings)
+    and settings.low <= dropped.lowest <= dropped.highest <= settings.high
+    and settings.low <= kept.lowest <= kept.highest <= settings.high
+}
+
+spec fn run_is_in_bounds(run: Run, settings: Settings) -> Bool {
+  settings.low * run.count <= run.sum <= settings.high * run.count
+    and F64(settings.low) <= run.mean() <= F64(settings.high)
+}
+
+// A run of values that are within the bounds has its sum, mean, lowest and highest within them.
+proof fn side_is_in_bounds(run: Run, settings: Settings, stream: [Int]) {
   require run.describes(stream)
   require every value in stream[run.start..run.end()] { settings.low <= value <= settings.high }
 
-  claim settings.low * run.count <= run.sum <= settings.high * run.count
+  spec values = stream[run.start..run.end()]
+
+  claim run_is_in_bounds(run, settings)
+  claim settings.low <= spreads.lowest_of(values) <= spreads.highest_of(values) <= settings.high
+
+  spreads.extremes_are_exact(values)
+  prove settings.low * run.count <= run.sum <= settings.high * run.count
+  runs.conversion_keeps_order(settings.low, run.mean_rounded_down())
+  runs.conversion_keeps_order(run.mean_rounded_up(), settings.high)
 }
 
 // The cuts, one after another, move the start of a window from `from` to `to`.
