@@ -1,11 +1,5 @@
 # Notes
 
-## Open questions
-- **May new bounds leave out a value that's still in the window?** The ticket doesn't say, and such
-  a change is refused. If the value stayed, the mean could be outside the bounds, at once or after a
-  later cut (rule 7), and the bounds test's confidence would be false (rule 3). Dropping or altering
-  it would break rules 1 to 3. So one far-out value holds the bounds open until a cut drops it.
-
 ## Rules that must always hold
 These hold under both the bounds test and the spread test.
 1. The window is an unbroken run of my newest values, and the latest is always in it.

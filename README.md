@@ -95,7 +95,7 @@ the bounds are 0 and 300, and the window has 512 values
   spread test a change never cuts. Wider bounds don't bring back what was dropped.
 - **The new bounds must cover the values that are in the window,** from `spread()`'s `lowest` to its
   `highest`. Otherwise the mean could leave them, and the bounds test's confidence would be false.
-  So one far-out value holds the bounds open until a cut drops it.
+  So one far-out value can hold the bounds open for good (see "A stray value can stay for good").
 - **A change that's refused leaves the window as it was.** Its `BadBounds` is `:low_above_high`, or
   `:values_outside(spread)` with the window's spread.
 
@@ -133,11 +133,25 @@ be cut as a shift.
 | The same, but 1 in 1,000 takes 30,000 ms | 0 | 0 | 0 |
 
 **One far-out value slows the spread test,** roughly in proportion to how far out it is. It doesn't
-fade with age, but counts until a cut drops it. With one among the 100,000 steady latencies:
+fade with age, and may never be dropped (see the next section). With one among the 100,000 steady
+latencies:
 
 | The far-out value, in ms | none | 3,000 | 10,000 | 30,000 |
 |-|-:|-:|-:|-:|
 | 100 ms going to 200 is cut after | 115 | 450 | 1,444 | 4,547 |
+
+## A stray value can stay for good
+Only a cut drops a value, and on a steady stream that cut never comes. So under either test, one
+far-out value can stay as long as the window does.
+
+**An ordinary clean step can leave one behind,** since its cut may fall just before it. A step from
+20 to 80, with bounds of 0 to 100, left a 20 behind for 50 of the 100 lengths from 1,000 to 1,099.
+
+- **It blocks tighter bounds, and slows the spread test.** When an outage left one 30,000 among
+  100,000 values of 100, a move to 200 was cut after 4,413 values instead of 10.
+- **To see that it has happened,** look at `spread()`. Its `lowest` or `highest` stays far from the
+  values that are coming now, even when `mean()` looks right.
+- **The only sure cure is a new window,** which has no history and counts positions from 0 again.
 
 ## When it cuts
 Values are kept in buckets of 1, 2, 4, 8… values, with at most five of each size. After each `add`
@@ -255,6 +269,7 @@ That proof leaves two things to tests:
 - That a new project that adds the package can prove its own claims about a cut's bounds.
 - That a constant stream and a fair coin aren't cut, and that a coin that changes is noticed soon.
   The bounds test's chance of a false cut is the paper's result, and isn't proved here.
+- The numbers that this page gives for a stray value.
 - This page's examples, and its table of the bounds test's delays. Scripts in test/ read them from
   here and run them. slow/readme_trials.stet does the same for the three tables in "Which test to
   choose". It takes five minutes, so it's only run by hand.
