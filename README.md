@@ -42,7 +42,8 @@ demo/main.stet follows a noisy error rate through an outage. Build and run it wi
 
 A `Cut` has the `dropped` and the `kept` side of the boundary, each a `Run` with a `start`, `count`,
 `sum` and `mean()`, and the `threshold` that the gap between those means exceeded. The window doesn't
-store its cuts, so keep the ones that you want.
+store its cuts, so keep the ones that you want. A cut can be far from the change that caused it (see
+"When it cuts").
 
 A `Spread` has the `lowest` and the `highest` of some values, and their standard `deviation`,
 dividing by the count. It describes just the values in that window, or that side of a cut, under
@@ -92,7 +93,8 @@ refused: the bounds must cover the window's values, which are from 200 to 200
 the bounds are 0 and 300, and the window has 512 values
 ```
 - **The window is tested at once,** as it is after an `add`, so tighter bounds may cut it. Under the
-  spread test a change never cuts. Wider bounds don't bring back what was dropped.
+  spread test a change never cuts. Wider bounds don't bring back what was dropped. If the shift was
+  long ago, the cut can be far from it (see "When it cuts").
 - **The new bounds must cover the values that are in the window,** from `spread()`'s `lowest` to its
   `highest`. Otherwise the mean could leave them, and the bounds test's confidence would be false.
   So one far-out value can hold the bounds open for good (see "A stray value can stay for good").
@@ -167,9 +169,15 @@ deviation. The boundary fails if the means are further apart than
     where k = (1/n0 + 1/n1) * ln(4 * (n0 + n1) / (1 - confidence))
 
 The worst failing boundary is the one whose gap is the greatest multiple of its own threshold. All
-that's older than it is dropped, and the rest is tested again, with its own `r` and `s`. A cut can
-only fall between buckets, so it may be a little before or after the real change. A window whose
-values are all equal is never cut.
+that's older than it is dropped, and the rest is tested again, with its own `r` and `s`. A window
+whose values are all equal is never cut.
+
+**A cut can be far from the real change,** since it can only fall between buckets, and old buckets
+are large. Even for a clean step it can be off, either way, by up to a fifth of the number of values
+that have come since the change. Noise can take it further. A cut that falls after the change drops
+a mix of both levels, so its `dropped` mean isn't the old level. When 3,000 values of 100 were
+followed by 300,000 of 200, and the bounds were only then tightened, the cut was at 32,768 and its
+dropped mean was 191.
 
 - **The confidence is 1 minus the `delta` of the paper** and of other libraries, so their 0.002 is
   0.998 here. By the paper's theorem, if the values are independent and their mean is steady, the
@@ -269,7 +277,8 @@ That proof leaves two things to tests:
 - That a new project that adds the package can prove its own claims about a cut's bounds.
 - That a constant stream and a fair coin aren't cut, and that a coin that changes is noticed soon.
   The bounds test's chance of a false cut is the paper's result, and isn't proved here.
-- The numbers that this page gives for a stray value.
+- The numbers that this page gives for a stray value, and for how far a cut can be from a clean
+  step.
 - This page's examples, and its table of the bounds test's delays. Scripts in test/ read them from
   here and run them. slow/readme_trials.stet does the same for the three tables in "Which test to
   choose". It takes five minutes, so it's only run by hand.

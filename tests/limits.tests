@@ -43,3 +43,29 @@ test "a value that an outage leaves behind slows the spread test" {
   expect cuts_from(edit window, in_turn([200], wait - 1)).is_empty()
   expect not window.add(200).is_empty()
 }
+
+test "a shift that's cut long afterward is cut far from its place, and the dropped side is mixed" {
+  set_time_limit(120s)
+  var window = Window.new(0, 30_000)
+  expect cuts_from(edit window, in_turn([100], 3000) + in_turn([200], 300_000)).is_empty()
+
+  [only] = window.set_bounds(0, 300) else panic("there should be one cut")
+  expect only.cut.kept.start == 32_768 and only.cut.threshold.is_near(5.580_209, 1e-6)
+  expect only.cut.dropped.sum == 6_253_600 and only.cut.dropped.mean().round() == 191.0
+  expect only.dropped_spread.lowest == 100 and only.dropped_spread.highest == 200
+}
+
+// `before` values at one level, and then `after` at a level that's `rise` higher.
+type Step { before: Int, after: Int, rise: Int }
+  where 1 <= before <= 3000, 1 <= after <= 3000, 1 <= rise <= 100
+
+// The bounds are tightened only at the end, so under the bounds test some cuts come late.
+test "a clean step's cut is off by at most a fifth of the values since the step" (step: Step) {
+  var window = Window.new(0, each(100, 30_000), each(0.1, 0.998), each(TestKind.all))
+  values = in_turn([0], step.before) + in_turn([step.rise], step.after)
+  cuts = cuts_from(edit window, values).map(found => found.1) + window.set_bounds(0, step.rise)
+  for found in cuts {
+    since = found.cut.kept.start + found.cut.kept.count - step.before
+    expect 5 * (found.cut.kept.start - step.before).abs() <= since
+  }
+}
