@@ -42,8 +42,8 @@ demo/main.stet follows a noisy error rate through an outage. Build and run it wi
 
 A `Cut` has the `dropped` and the `kept` side of the boundary, each a `Run` with a `start`, `count`,
 `sum` and `mean()`, and the `threshold` that the gap between those means exceeded. The window doesn't
-store its cuts, so keep the ones that you want. A cut can be far from the change that caused it (see
-"When it cuts").
+store its cuts, so keep the ones that you want. A cut can be far from the change that caused it, and
+some changes are never cut (see "When it cuts").
 
 A `Spread` has the `lowest` and the `highest` of some values, and their standard `deviation`,
 dividing by the count. It describes just the values in that window, or that side of a cut, under
@@ -191,10 +191,14 @@ dropped mean was 191.
 |-|-:|-:|-:|-:|-:|
 | is cut after this many values | 43 | 268 | 1,133 | 4,367 | 121,363 |
 
-A small shift may never be cut, since only so many values came before it to show the old mean. Under
-the bounds test, after 1,000 steady values, that's any shift under 9% of the range. After 100,000
-it's 1%, and after a million it's 0.3%. The mean then only drifts toward the new level, as new
-values outnumber the old.
+**A shift may never be cut,** since the window has only so many values from before it to show the
+old mean. Under the bounds test, after 1,000 steady values, that's any shift under 9% of the range.
+After 100,000 it's 1%, and after a million it's 0.3%. The mean then only drifts toward the new
+level, as new values outnumber the old.
+
+**Soon after a cut or the window's start, even a large shift can go uncut,** under either test. With
+bounds of 0 to 100, a burst of 21 values of 80 among 20s had its start cut, and never its end. The
+mean still comes back, so clear an alarm by `mean()`, and don't wait for another cut.
 
 An `add` takes a microsecond or two under the bounds test, and about three under the spread test.
 `set_bounds` takes about as long. A window of 50 million values has about 100 buckets, which take
@@ -277,11 +281,11 @@ That proof leaves two things to tests:
 - That a new project that adds the package can prove its own claims about a cut's bounds.
 - That a constant stream and a fair coin aren't cut, and that a coin that changes is noticed soon.
   The bounds test's chance of a false cut is the paper's result, and isn't proved here.
-- The numbers that this page gives for a stray value, and for how far a cut can be from a clean
-  step.
+- The numbers that this page gives for a stray value, for how far a cut can be from a clean step,
+  and for a burst whose end isn't cut.
 - This page's examples, and its table of the bounds test's delays. Scripts in test/ read them from
   here and run them. slow/readme_trials.stet does the same for the three tables in "Which test to
   choose". It takes five minutes, so it's only run by hand.
 
-The time and the memory above were measured by hand, and nothing checks them. The shifts that are
-never cut were worked out from the formula, and only the one after 1,000 values is tested.
+The time and the memory above were measured by hand, and nothing checks them. The small shifts that
+are never cut were worked out from the formula, and only the one after 1,000 values is tested.

@@ -69,3 +69,18 @@ test "a clean step's cut is off by at most a fifth of the values since the step"
     expect 5 * (found.cut.kept.start - step.before).abs() <= since
   }
 }
+
+test "the end of a short burst is never cut, though its start was, and the mean comes back" {
+  set_time_limit(120s)
+  var window = Window.new(0, 100)
+  values = in_turn([20], 1000) + in_turn([80], 21) + in_turn([20], 100_000)
+  [(added, only)] = cuts_from(edit window, values) else panic("there should be one cut")
+  expect added == 1021 and only.cut.kept.start == 1000
+  expect window.count() == 100_021 and (window.mean() else 0.0).is_near(20.012_597, 1e-6)
+}
+
+test "a large shift soon after a window's start isn't cut, under either test" {
+  var window = Window.new(0, 100, test: each(TestKind.all))
+  expect cuts_from(edit window, in_turn([80], 5) + in_turn([20], 9995)).is_empty()
+  expect window.mean() == 20.03
+}
