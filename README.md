@@ -40,6 +40,9 @@ demo/main.stet follows a noisy error rate through an outage. Build and run it wi
 | `start()` | The position of the window's oldest value, counting the accepted values from 0. |
 | `bucket_count()` | The number of buckets in use. |
 
+**A window can't be saved.** When your program restarts, the window's history is lost, and positions
+start from 0 again.
+
 A `Cut` has the `dropped` and the `kept` side of the boundary, each a `Run` with a `start`, `count`,
 `sum` and `mean()`, and the `threshold` that the gap between those means exceeded. The window doesn't
 store its cuts, so keep the ones that you want. A cut can be far from the change that caused it, and
