@@ -1,4 +1,6 @@
 # Reviews
+The bug below has been fixed, and the owner has answered all five questions: the window goes on
+doing what it does, and README.md gives each limit.
 
 ## 2027-01-07, a second look, at upgrading and at other builds
 **One bug found.** It stops an importer's release, and gives no wrong answer.
