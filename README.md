@@ -223,8 +223,8 @@ These hold for any stream and any settings, under either test. What's said of `a
 - Values are dropped only by the cuts that `add` and `set_bounds` return. Each cut has the exact
   positions, counts and sums of the two sides of a boundary that failed the test.
 - Both sides of a cut are within the bounds. A side's sum is from `low * count` to `high * count`.
-  Its lowest and highest are from `low` to `high`, and so is its `mean()`, once those are converted
-  to floats. Your own claims can rest on this, with no loop invariant, as tests/importer.stet shows.
+  Its lowest and highest are from `low` to `high`. So is its `mean()`, once the bounds are converted
+  to floats. You can prove this in your own program, as tests/importer.stet does.
 - When `add` or `set_bounds` returns, every boundary passes the test.
 - A window whose bounds are equal is never cut. Under the spread test, nor is one whose values are
   all equal.
