@@ -1,35 +1,27 @@
 # Notes
 
 ## Rules that must always hold
-These hold under both the bounds test and the spread test.
-1. The window is an unbroken run of my newest values, and the latest is always in it.
-2. Its count and its sum are exactly those of the values in it.
-3. Nothing is dropped unless a boundary failed the test at my confidence, and I get a true record of
-   each cut.
-4. No failing boundary is overlooked: once a value has been added or the bounds have been changed,
+These hold under both the bounds test and the spread test. "The bounds" are those that the window
+has at the time.
+1. The window is an unbroken run of the newest values, and the latest is always in it. Its count and
+   its sum are exactly those of the values in it.
+2. Nothing is dropped unless a boundary failed the test at the chosen confidence, and the caller
+   gets a true record of each cut.
+3. No failing boundary is overlooked: once a value has been added or the bounds have been changed,
    every boundary passes.
+4. A window whose values are all equal is never cut.
 5. The number of buckets grows only with the logarithm of the window's length.
-6. A value outside my current bounds is refused, and changes nothing.
-7. The mean that I'm given is never outside my current bounds, and is the exact mean but for
-   rounding.
-8. A lowest, highest or deviation describes just the values in that window or that side of a cut. A
-   value that was dropped or refused leaves no trace in them, or in a later test.
-9. The lowest and highest are exact. The deviation is exactly 0 if the values are all equal, and
-   otherwise right to 9 digits, wherever the values lie.
-10. A window whose values are all equal is never cut.
-11. Under the spread test, the same accepted values give the same cuts whatever my bounds are.
-12. A program that was written before the spread test works unchanged, with the same cuts,
-    thresholds and means.
-13. A change of bounds that's refused leaves the window just as it was, with its old bounds.
-14. A program that never changes a window's bounds works as it did before they could be changed,
-    with the same cuts, thresholds and speed.
-15. Both sides of every cut lie within the bounds that the window has at the time, and a program
-    that imports the package can prove that from the bounds that it chose.
+6. A value outside the bounds is refused. A refusal, of a value or of a change of bounds, leaves the
+   window just as it was.
+7. The window's mean is never outside the bounds, and is the exact mean but for rounding.
+8. Both sides of every cut lie within the bounds, and a program that imports the package can prove
+   that from the bounds that it chose.
+9. A spread describes just the values in that window or that side of a cut, so a value that was
+   dropped or refused leaves no trace in it, or in a later test. Its lowest and highest are exact.
+   Its deviation is exactly 0 if the values are all equal, and otherwise right to 9 digits, wherever
+   they lie.
+10. Under the spread test, the same accepted values give the same cuts whatever the bounds are.
 
 ## Other rules
-- The two bounds may be equal.
-- A change of bounds takes no position, and keeps the values, buckets, confidence and choice of
-  test. The window is then tested at once, as after an add, and the cuts come with their spreads.
-- A change is refused if its low is above its high, or else if a value in the window is outside it,
-  even one that the change's own cuts would have dropped. Values that were already dropped don't
-  count.
+- If a low bound is above the high one, that's the failure that's given, whatever else is wrong.
+- A value outside the new bounds blocks a change even if the change's own cuts would have dropped it.
