@@ -1,3 +1,5 @@
+import ./tests/feeding { feed, repeated }
+
 test "an empty window has no mean" {
   window = Window.new(0, 100)
   expect window.mean() is none and window.count() == 0 and window.sum() == 0
@@ -30,24 +32,17 @@ test "a failure says what's wrong" {
     == "the confidence must be more than 0 and less than 1"
 }
 
-// Adds a value several times, and returns all the cuts.
-fn Window.add_times(edit self, value: Int, times: Int) -> List<Cut> {
-  var cuts = List<Cut>()
-  for _ in 0..times { cuts.append(@add(value)) }
-  cuts
-}
-
 test "a constant stream is never cut" {
   (low, high) = each((0, 1), (7, 7), (Int.min_value(), Int.max_value()))
   var window = Window.new(low, high, 0.01, each(TestKind.all))
-  expect window.add_times(each(low, high), 3000).is_empty() and window.count() == 3000
+  expect feed(edit window, repeated(each(low, high), 3000)).is_empty() and window.count() == 3000
 }
 
 // The plain quotient of this sum and count is 1000000000000001.1.
 test "rounding doesn't take the mean outside the bounds" {
   value = each(1_000_000_000_000_001, -1_000_000_000_000_001)
   var window = Window.new(min(value, 0), max(value, 0))
-  _ = window.add_times(value, 11)
+  _ = feed(edit window, repeated(value, 11))
   expect window.mean() == F64(value)
 }
 
@@ -55,7 +50,8 @@ test "rounding doesn't take the mean outside the bounds" {
 test "a jump of 60 drops the values from before it, as soon as it's significant" {
   (before, after) = each((20, 80), (80, 20))
   var window = Window.new(0, 100)
-  expect window.add_times(before, 1000).is_empty() and window.add_times(after, 20).is_empty()
+  expect feed(edit window, repeated(before, 1000)).is_empty()
+  expect feed(edit window, repeated(after, 20)).is_empty()
 
   [cut] = window.add(after) else panic("there should be one cut")
   expect cut.dropped == Run { start: 0, count: 1000, sum: 1000 * before }
@@ -63,26 +59,26 @@ test "a jump of 60 drops the values from before it, as soon as it's significant"
   expect cut.threshold.is_near(59.430_949, 1e-6)
   expect window.start() == 1000 and window.count() == 21 and window.mean() == F64(after)
 
-  expect window.add_times(after, 1000).is_empty() and window.count() == 1021
+  expect feed(edit window, repeated(after, 1000)).is_empty() and window.count() == 1021
 }
 
 test "a higher confidence waits for more evidence" {
   (confidence, wait) = each((0.5, 13), (0.998, 21), (0.999_999, 32))
   var window = Window.new(0, 100, confidence)
-  _ = window.add_times(20, 1000)
-  expect window.add_times(80, wait - 1).is_empty() and window.add(80).size == 1
+  _ = feed(edit window, repeated(20, 1000))
+  expect feed(edit window, repeated(80, wait - 1)).is_empty() and window.add(80).size == 1
 }
 
 // With 1000 older values, the threshold is least after about 17,000 newer ones, where it's 9.6.
 // From there on it grows.
 test "a shift that's too small for the values before it isn't cut, and the mean only drifts to it" {
   var window = Window.new(0, 100)
-  expect window.add_times(0, 1000).is_empty()
+  expect feed(edit window, repeated(0, 1000)).is_empty()
 
   var larger = copy window
-  expect larger.add_times(10, 19_000).size == 1
+  expect feed(edit larger, repeated(10, 19_000)).size == 1
 
-  expect window.add_times(9, 19_000).is_empty() and window.mean() == 8.55
+  expect feed(edit window, repeated(9, 19_000)).is_empty() and window.mean() == 8.55
 }
 
 // The second boundary passes in the long window, and fails in the short one that the first cut
@@ -90,7 +86,7 @@ test "a shift that's too small for the values before it isn't cut, and the mean 
 test "one value can cause two cuts" {
   var window = Window.new(-100, 100, 0.1)
   for (value, times) in [(-100, 4000), (-70, 176), (100, 4)] {
-    expect window.add_times(value, times).is_empty()
+    expect feed(edit window, repeated(value, times)).is_empty()
   }
 
   expect window.add(100).map(cut => (cut.dropped.count, cut.kept.count)) == [(4000, 181), (176, 5)]

@@ -1,8 +1,5 @@
 import random
-import ./tests/exact { exact_gap }
-
-// The test doesn't look at where a run starts.
-fn run_of(count: Int, sum: i128) -> Run { Run { start: 0, count, sum } }
+import ./tests/exact { exact_gap, run_of }
 
 fn threshold_for(spread: (Int, Int, F64), confidence: F64, counts: (Int, Int)) -> F64 {
   (lowest, highest, deviation) = spread

@@ -1,8 +1,5 @@
 import random
-import ./tests/exact { exact_gap }
-
-// The test doesn't look at where a run starts.
-fn run_of(count: Int, sum: i128) -> Run { Run { start: 0, count, sum } }
+import ./tests/exact { exact_gap, run_of }
 
 fn threshold_for(low: Int, high: Int, confidence: F64, older_count: Int, newer_count: Int) -> F64 {
   Test { low, high, confidence }.threshold(run_of(older_count, 0), run_of(newer_count, 0))

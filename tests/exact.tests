@@ -3,6 +3,9 @@
 import big { Integer }
 import ../runs { Run }
 
+// A run for a test that doesn't look at where it starts.
+pub fn run_of(count: Int, sum: i128) -> Run { Run { start: 0, count, sum } }
+
 // The gap between two runs' exact means, rounded only once.
 pub fn exact_gap(older: Run, newer: Run) -> F64 {
   left = Integer.from_i128(older.sum).mul_int(newer.count)

@@ -1,7 +1,7 @@
 // Changing the bounds of a window that's in use.
 
 import adwin { BadBounds, BadSetting, OutOfBounds, Run, Spread, TestKind, Window }
-import ./feeding { cuts_from, in_turn }
+import ./feeding { feed, in_turn, repeated }
 
 test "wider bounds accept what was refused, and the window carries on" {
   var window = Window.new(0, 100, test: each(TestKind.all))
@@ -27,7 +27,7 @@ test "an empty window takes any bounds, but a low above the high is refused" {
 
 test "tighter bounds cut at once a shift that the wide ones hid" {
   var window = Window.new(0, 30_000)
-  expect cuts_from(edit window, in_turn([90, 110], 1024) + in_turn([190, 210], 512)).is_empty()
+  expect feed(edit window, in_turn([90, 110], 1024) + in_turn([190, 210], 512)).is_empty()
 
   [only] = window.set_bounds(0, 300) else panic("there should be one cut")
   expect only.cut.kept.start == 1024 and only.cut.threshold.is_near(44.377_292, 1e-6)
@@ -39,8 +39,8 @@ test "tighter bounds cut at once a shift that the wide ones hid" {
 
 test "one change can cause two cuts" {
   var window = Window.new(0, 30_000)
-  values = in_turn([0], 1024) + in_turn([60], 256) + in_turn([100], 256)
-  expect cuts_from(edit window, values).is_empty()
+  values = repeated(0, 1024) + repeated(60, 256) + repeated(100, 256)
+  expect feed(edit window, values).is_empty()
 
   [first, second] = window.set_bounds(0, 100) else panic("there should be two cuts")
   expect first.cut.kept.start == 1024 and first.cut.threshold.is_near(14.792_431, 1e-6)
@@ -50,32 +50,32 @@ test "one change can cause two cuts" {
 
 test "the bounds test measures later shifts against the new bounds" {
   var window = Window.new(0, 100)
-  expect cuts_from(edit window, in_turn([20], 1000)).is_empty()
+  expect feed(edit window, repeated(20, 1000)).is_empty()
   var unchanged = copy window
   expect window.set_bounds(0, 150).is_empty()
 
-  [(added, only)] = cuts_from(edit window, in_turn([80], 500)) else panic("there should be one cut")
-  expect added == 48 and only.cut.kept == Run { start: 1000, count: 48, sum: 48 * 80 }
+  [only] = feed(edit window, repeated(80, 500)) else panic("there should be one cut")
+  expect only.after == 48 and only.cut.kept == Run { start: 1000, count: 48, sum: 48 * 80 }
   expect only.cut.threshold.is_near(59.793_017, 1e-6)
-  expect cuts_from(edit unchanged, in_turn([80], 500)).map(found => found.0) == [21]
+  expect feed(edit unchanged, repeated(80, 500)).map(found => found.after) == [21]
 }
 
 test "the spread test cuts just as it would without the change" {
   var window = Window.new(0, 30_000, test: :spread)
-  expect cuts_from(edit window, in_turn([90, 110], 10_000)).is_empty()
+  expect feed(edit window, in_turn([90, 110], 10_000)).is_empty()
   var unchanged = copy window
   expect window.set_bounds(0, 250).is_empty()
 
   later = in_turn([190, 210], 1000)
-  [(added, only)] = cuts_from(edit window, later) else panic("there should be one cut")
-  expect added == 13 and only.cut.kept.start == 10_000
+  [only] = feed(edit window, later) else panic("there should be one cut")
+  expect only.after == 13 and only.cut.kept.start == 10_000
   expect only.cut.threshold.is_near(96.559_136, 1e-6)
-  expect cuts_from(edit unchanged, later) == [(added, only)]
+  expect feed(edit unchanged, later) == [only]
 }
 
 test "the new bounds needn't cover values that were dropped" {
   var window = Window.new(0, 100)
-  _ = cuts_from(edit window, in_turn([20], 1000) + in_turn([80], 500))
+  _ = feed(edit window, repeated(20, 1000) + repeated(80, 500))
   expect window.set_bounds(70, 90).is_empty()
   expect window.start() == 1000 and window.count() == 500 and window.mean() == 80.0
   expect window.add(20) fails OutOfBounds { value: 20, low: 70, high: 90 }
@@ -96,7 +96,7 @@ test "bounds that leave out a value in the window are refused, and change nothin
 
 test "a value counts even if the change would have cut it" {
   var window = Window.new(0, 30_000)
-  expect cuts_from(edit window, in_turn([1000], 1024) + in_turn([100], 512)).is_empty()
+  expect feed(edit window, repeated(1000, 1024) + repeated(100, 512)).is_empty()
   expect window.set_bounds(0, 200) fails :values_outside(_)
   expect window.bounds() == (0, 30_000) and window.count() == 1536
 
@@ -116,7 +116,7 @@ test "equal values aren't cut, whether the bounds become equal or as wide as an 
     (value, value),
   ] {
     expect window.set_bounds(low, high).is_empty()
-    expect cuts_from(edit window, in_turn([value], 200)).is_empty()
+    expect feed(edit window, repeated(value, 200)).is_empty()
   }
 
   expect window.count() == 1000 and window.mean() == F64(value)

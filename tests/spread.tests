@@ -1,7 +1,7 @@
 // The spreads that a user is shown.
 
 import adwin { Cut, Run, Spread, TestKind, Window }
-import ./feeding { cuts_from, in_turn }
+import ./feeding { feed, in_turn, repeated }
 
 test "a window gives the spread of its values, and a refused one leaves no trace" {
   var window = Window.new(0, 100, test: each(TestKind.all))
@@ -31,10 +31,10 @@ test "the largest values leave no trace once they're dropped" {
 
 test "a cut gives the spread of each side, as it was then" {
   var window = Window.new(0, 100)
-  [(added, only)] = cuts_from(edit window, in_turn([0, 40], 1000) + in_turn([79, 81], 500))
+  [only] = feed(edit window, in_turn([0, 40], 1000) + in_turn([79, 81], 500))
     else panic("there should be one cut")
 
-  expect added == 1021 and only.cut.kept.start == 1000 and only.cut.kept.count == 21
+  expect only.after == 1021 and only.cut.kept.start == 1000 and only.cut.kept.count == 21
   expect only.cut.threshold.is_near(59.430_949, 1e-6)
   expect only.dropped_spread == Spread { lowest: 0, highest: 40, deviation: 20.0 }
   expect only.kept_spread.lowest == 79 and only.kept_spread.highest == 81
@@ -45,7 +45,7 @@ test "a cut gives the spread of each side, as it was then" {
 
 test "a program that knows nothing of spreads can still take apart, build, compare and print a cut" {
   var window = Window.new(0, 100)
-  for value in in_turn([20], 1000) + in_turn([80], 20) { window.add(value) }
+  for value in repeated(20, 1000) + repeated(80, 20) { window.add(value) }
 
   [cut] = window.add(80) else panic("there should be one cut")
   Cut { dropped, kept, threshold } = cut

@@ -1,20 +1,20 @@
 // Where and when the spread test cuts.
 
 import adwin { Run, Spread, Window }
-import ./feeding { cuts_from, in_turn }
+import ./feeding { feed, in_turn, repeated }
 
 fn bounds_test_cuts(low: Int, high: Int, values: [Int]) -> Bool {
   var window = Window.new(low, high)
-  not cuts_from(edit window, values).is_empty()
+  not feed(edit window, values).is_empty()
 }
 
 test "a step of 1 in a constant stream is cut, wherever the values and the bounds are" {
   (low, high, far) =
     each((0, 100, 0), (Int.min_value(), Int.max_value(), 1_000_000_000_000_000_000))
-  values = in_turn([far + 20], 1000) + in_turn([far + 21], 500)
+  values = repeated(far + 20, 1000) + repeated(far + 21, 500)
   var window = Window.new(low, high, test: :spread)
-  [(added, only)] = cuts_from(edit window, values) else panic("there should be one cut")
-  expect added == 1008 and only.cut.kept.start == 1000
+  [only] = feed(edit window, values) else panic("there should be one cut")
+  expect only.after == 1008 and only.cut.kept.start == 1000
   expect only.cut.threshold.is_near(0.956_320, 1e-6)
   expect window.spread() == Spread { lowest: far + 21, highest: far + 21, deviation: 0.0 }
   expect not bounds_test_cuts(low, high, values)
@@ -23,8 +23,8 @@ test "a step of 1 in a constant stream is cut, wherever the values and the bound
 test "a latency that doubles is cut" {
   values = in_turn([90, 110], 10_000) + in_turn([190, 210], 1000)
   var window = Window.new(0, 30_000, test: :spread)
-  [(added, only)] = cuts_from(edit window, values) else panic("there should be one cut")
-  expect added == 10_013 and only.cut.kept == Run { start: 10_000, count: 13, sum: 2590 }
+  [only] = feed(edit window, values) else panic("there should be one cut")
+  expect only.after == 10_013 and only.cut.kept == Run { start: 10_000, count: 13, sum: 2590 }
   expect only.cut.threshold.is_near(96.559_136, 1e-6)
   expect only.kept_spread.lowest == 190 and only.kept_spread.highest == 210
   expect only.kept_spread.deviation.is_near(9.970_370, 1e-6)
@@ -34,10 +34,10 @@ test "a latency that doubles is cut" {
 
 test "a rare error that becomes ten times as common is cut" {
   set_time_limit(120s)
-  values = in_turn(in_turn([0], 999) + [1], 100_000) + in_turn(in_turn([0], 99) + [1], 10_000)
+  values = in_turn(repeated(0, 999) + [1], 100_000) + in_turn(repeated(0, 99) + [1], 10_000)
   var window = Window.new(0, 1, test: :spread)
-  [(added, only)] = cuts_from(edit window, values) else panic("there should be one cut")
-  expect added == 102_700 and only.cut.threshold.is_near(0.008_713_18, 1e-8)
+  [only] = feed(edit window, values) else panic("there should be one cut")
+  expect only.after == 102_700 and only.cut.threshold.is_near(0.008_713_18, 1e-8)
   expect only.cut.dropped == Run { start: 0, count: 99_840, sum: 99 }
   expect only.cut.kept == Run { start: 99_840, count: 2860, sum: 28 }
   expect not bounds_test_cuts(0, 1, values)
@@ -45,10 +45,9 @@ test "a rare error that becomes ten times as common is cut" {
 
 test "what's kept is tested again, by its own spread" {
   var window = Window.new(0, 30_000, test: :spread)
-  values = in_turn([1000], 8) + in_turn([200], 12) + in_turn([100], 16)
-  [(36, first), (36, second)] =
-    cuts_from(edit window, values) else panic("the last value should make two cuts")
-
+  values = repeated(1000, 8) + repeated(200, 12) + repeated(100, 16)
+  [first, second] = feed(edit window, values) else panic("there should be two cuts")
+  expect first.after == 36 and second.after == 36
   expect first.cut.kept.start == 8 and first.cut.threshold.is_near(853.220_956, 1e-6)
   expect second.cut.kept.start == 20 and second.cut.threshold.is_near(89.286_377, 1e-6)
   expect window.count() == 16
@@ -58,7 +57,7 @@ test "what's kept is tested again, by its own spread" {
 test "one far-out value isn't a shift" {
   var window = Window.new(0, 30_000, test: :spread)
   steady = in_turn([90, 110], 1000)
-  expect cuts_from(edit window, steady + [30_000] + steady).is_empty()
+  expect feed(edit window, steady + [30_000] + steady).is_empty()
 
   spread = window.spread() else panic("it has values")
   expect spread.lowest == 90 and spread.highest == 30_000
@@ -68,7 +67,7 @@ test "one far-out value isn't a shift" {
 test "the least and the greatest Int can share a window" {
   (least, most) = (Int.min_value(), Int.max_value())
   var window = Window.new(least, most, test: :spread)
-  expect cuts_from(edit window, [least, most]).is_empty()
+  expect feed(edit window, [least, most]).is_empty()
 
   spread = window.spread() else panic("it has values")
   expect spread.lowest == least and spread.highest == most
@@ -80,7 +79,7 @@ type Stretch { value: Int, length: Int } where 1 <= length <= 60
 type Stretches = List<Stretch> where 1 <= it.size <= 8
 
 test "neither the bounds nor the call that adds a value changes the cuts" (stretches: Stretches) {
-  values = stretches.flat_map(stretch => in_turn([stretch.value], stretch.length))
+  values = stretches.flat_map(stretch => repeated(stretch.value, stretch.length))
   var tight = Window.new(values.min() else 0, values.max() else 0, 0.5, :spread)
   var widest = Window.new(Int.min_value(), Int.max_value(), 0.5, :spread)
   for value in values {
