@@ -4,14 +4,7 @@
 # and doesn't get the proofs that are saved here.
 set -eu
 
-package=$PWD
-scratch=$(mktemp -d)
-trap 'rm -rf "$scratch"' EXIT
-
-cd "$scratch"
-stet new user tool empty
-cd user
-stet add "$package" stats/adwin
+. test/user_project.sh
 
 # Prints a function that adds some values and then one more, and makes a claim about each cut from
 # that last call. It takes the function's name, the call, the call's type of cut, and the claim.
@@ -30,9 +23,7 @@ END
 
 {
   # README.md's first example, with one more line in its inner loop.
-  awk '/^```/ { inside = ($0 == "```stet" && ++seen == 1); next }
-    inside { print }
-    inside && /for cut in/ { print "      prove cut.dropped.sum >= 0" }' "$package/README.md"
+  readme_block stet 1 | awk '{ print } /for cut in/ { print "      prove cut.dropped.sum >= 0" }'
 
   claim_of_last_cuts dropped_sum add Cut 'cut.dropped.sum >= 0'
   claim_of_last_cuts kept_sum add Cut 'cut.kept.sum >= 0'

@@ -3,25 +3,12 @@
 # compares what it prints with what README.md shows.
 set -eu
 
-package=$PWD
-scratch=$(mktemp -d)
-trap 'rm -rf "$scratch"' EXIT
-
-# Prints README.md's nth code block in this language.
-block() {
-  awk -v fence='```'"$1" -v n="$2" '/^```/ { inside = ($0 == fence && ++seen == n); next } inside' \
-    "$package/README.md"
-}
-
-cd "$scratch"
-stet new user tool empty
-cd user
-stet add "$package" stats/adwin
+. test/user_project.sh
 
 count=$(grep -c '^```stet$' "$package/README.md")
 for n in $(seq "$count"); do
-  block stet "$n" > src/main.stet
-  block text "$n" > ../expected
+  readme_block stet "$n" > src/main.stet
+  readme_block text "$n" > ../expected
   stet run > ../printed
   diff ../expected ../printed
 done
