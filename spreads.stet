@@ -5,6 +5,7 @@
 
 part proofs/spreads
 
+import ./deviation { deviation }
 import ./runs { Run }
 import ./wide { Wide }
 
@@ -34,17 +35,6 @@ pub fn Tally.merge(self, other: Tally) -> Tally {
 // `run` has the count and the sum of the same values.
 pub fn Tally.spread(self, run: Run) -> Spread {
   Spread { lowest: @lowest, highest: @highest, deviation: deviation(run, @squares) }
-}
-
-// The variance is the mean squared distance from any center, less the square of the mean's own
-// distance from it. From zero, that subtraction could cancel every digit. But no value is nearer to
-// the mean than the nearest whole number is, so from there it takes away at most half.
-fn deviation(run: Run, squares: Wide) -> F64 {
-  center = Int((run.sum + run.count / 2).floor_div(run.count))
-  remainder = run.sum - i128(center) * run.count
-  squared_distances = wide.distance(squares, wide.product(run.sum + remainder, center))
-  offset = F64(remainder) / F64(run.count)
-  (squared_distances / F64(run.count) - offset * offset).sqrt()
 }
 
 pub spec fn Tally.describes(self, values: [Int]) -> Bool {

@@ -4,7 +4,7 @@ import adwin { TestKind, Window }
 import ./feeding { feed, repeated }
 
 test "a clean step can leave an old value behind, which goes on blocking tighter bounds" {
-  set_time_limit(120s)
+  set_time_limit(120s)  // It feeds 100,000 values, which takes a while unoptimized.
   var window = Window.new(0, 100)
   values = repeated(20, 1001) + repeated(80, 500)
   [only] = feed(edit window, values) else panic("there should be one cut")
@@ -19,7 +19,7 @@ test "a clean step can leave an old value behind, which goes on blocking tighter
 }
 
 test "half of the steps after 1,000 to 1,099 values leave an old value behind" {
-  set_time_limit(120s)
+  set_time_limit(120s)  // It feeds 100 streams of 500 values, which takes a while unoptimized.
   var steady = Window.new(0, 100, test: each(TestKind.all)), left_behind = 0
   _ = feed(edit steady, repeated(20, 1000))
   for _ in 1000..1100 {
@@ -33,7 +33,7 @@ test "half of the steps after 1,000 to 1,099 values leave an old value behind" {
 }
 
 test "a value that an outage leaves behind slows the spread test" {
-  set_time_limit(120s)
+  set_time_limit(120s)  // It feeds 100,000 values, which takes a while unoptimized.
   (outage, highest, wait) = each((1001, 30_000, 4413), (1000, 100, 10))
   var window = Window.new(0, 30_000, test: :spread)
   cuts = feed(edit window, repeated(30_000, outage) + repeated(100, 100_000))
@@ -45,7 +45,7 @@ test "a value that an outage leaves behind slows the spread test" {
 }
 
 test "a shift that's cut long afterward is cut far from its place, and the dropped side is mixed" {
-  set_time_limit(120s)
+  set_time_limit(120s)  // It feeds 300,000 values, which takes a while unoptimized.
   var window = Window.new(0, 30_000)
   expect feed(edit window, repeated(100, 3000) + repeated(200, 300_000)).is_empty()
 
@@ -72,7 +72,7 @@ test "a clean step's cut is off by at most a fifth of the values since the step"
 }
 
 test "the end of a short burst is never cut, though its start was, and the mean comes back" {
-  set_time_limit(120s)
+  set_time_limit(120s)  // It feeds 100,000 values, which takes a while unoptimized.
   var window = Window.new(0, 100)
   values = repeated(20, 1000) + repeated(80, 21) + repeated(20, 100_000)
   [only] = feed(edit window, values) else panic("there should be one cut")

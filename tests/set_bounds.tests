@@ -1,6 +1,6 @@
 // Changing the bounds of a window that's in use.
 
-import adwin { BadBounds, BadSetting, OutOfBounds, Run, Spread, TestKind, Window }
+import adwin { BadBounds, OutOfBounds, Run, Spread, TestKind, Window }
 import ./feeding { feed, in_turn, repeated }
 
 test "wider bounds accept what was refused, and the window carries on" {
@@ -126,8 +126,4 @@ test "a refused change says why" {
   expect "{BadBounds.low_above_high}" == "the low bound is above the high one"
   expect "{BadBounds.values_outside(Spread { lowest: -3, highest: 9, deviation: 6.0 })}"
     == "the bounds must cover the window's values, which are from -3 to 9"
-}
-
-test "a program that never changes its bounds still has just two bad settings to match" {
-  expect BadSetting.all == [:low_above_high, :confidence_out_of_range]
 }

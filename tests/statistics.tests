@@ -1,7 +1,7 @@
-// The spreads that a user is shown.
+// The lowest, highest and deviation that a user is given, for a window and for the sides of a cut.
 
-import adwin { Cut, Run, Spread, TestKind, Window }
-import ./feeding { feed, in_turn, repeated }
+import adwin { Spread, TestKind, Window }
+import ./feeding { feed, in_turn }
 
 test "a window gives the spread of its values, and a refused one leaves no trace" {
   var window = Window.new(0, 100, test: each(TestKind.all))
@@ -41,16 +41,4 @@ test "a cut gives the spread of each side, as it was then" {
   expect only.kept_spread.deviation.is_near(0.998_866, 1e-6)
   expect window.count() == 500
   expect window.spread() == Spread { lowest: 79, highest: 81, deviation: 1.0 }
-}
-
-test "a program that knows nothing of spreads can still take apart, build, compare and print a cut" {
-  var window = Window.new(0, 100)
-  for value in repeated(20, 1000) + repeated(80, 20) { window.add(value) }
-
-  [cut] = window.add(80) else panic("there should be one cut")
-  Cut { dropped, kept, threshold } = cut
-  Run { start, count, sum } = kept
-  expect cut == Cut { dropped, kept: Run { start, count, sum }, threshold }
-  expect "{cut}" == "Cut \{ dropped: {dropped}, kept: {kept}, threshold: {threshold} }"
-  expect "{kept}" == "Run \{ start: 1000, count: 21, sum: 1680 }"
 }

@@ -33,7 +33,7 @@ test "a latency that doubles is cut" {
 }
 
 test "a rare error that becomes ten times as common is cut" {
-  set_time_limit(120s)
+  set_time_limit(120s)  // It feeds 110,000 values twice, which takes a while unoptimized.
   values = in_turn(repeated(0, 999) + [1], 100_000) + in_turn(repeated(0, 99) + [1], 10_000)
   var window = Window.new(0, 1, test: :spread)
   [only] = feed(edit window, values) else panic("there should be one cut")
