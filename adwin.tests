@@ -25,6 +25,10 @@ test "settings that make no sense are refused" {
   expect Window.new(0, 1, each(0.0, 1.0, -0.5, 95.0, F64.nan())) fails :confidence_out_of_range
 }
 
+test "a low above the high is the failure even if the confidence is wrong too" {
+  expect Window.new(1, 0, 95.0) fails :low_above_high
+}
+
 test "a failure says what's wrong" {
   expect "{OutOfBounds { value: 11, low: -10, high: 10 }}" == "11 isn't between -10 and 10"
   expect "{BadSetting.low_above_high}" == "the low bound is above the high one"

@@ -1,6 +1,6 @@
 // Where and when the bounds test cuts.
 
-import adwin { Run, Window }
+import adwin { OutOfBounds, Run, Window }
 import ./feeding { feed, repeated }
 
 // The threshold is 60.87 after 20 new values, and 59.43 after 21.
@@ -17,6 +17,19 @@ test "a jump of 60 drops the values from before it, as soon as it's significant"
   expect window.start() == 1000 and window.count() == 21 and window.mean() == F64(after)
 
   expect feed(edit window, repeated(after, 1000)).is_empty() and window.count() == 1021
+}
+
+test "a refused value takes no position, and doesn't bring a cut any sooner" {
+  var window = Window.new(0, 100)
+  expect feed(edit window, repeated(20, 500)).is_empty()
+  expect window.add(101) fails OutOfBounds { value: 101, low: 0, high: 100 }
+  expect window.add(-1) fails OutOfBounds { value: -1, low: 0, high: 100 }
+  expect feed(edit window, repeated(20, 500) + repeated(80, 20)).is_empty()
+  expect window.add_with_spreads(101) fails OutOfBounds { value: 101, low: 0, high: 100 }
+
+  [only] = feed(edit window, [80]) else panic("there should be one cut")
+  expect only.cut.kept.start == 1000 and only.cut.kept.count == 21
+  expect only.cut.threshold.is_near(59.430_949, 1e-6)
 }
 
 test "a higher confidence waits for more evidence" {

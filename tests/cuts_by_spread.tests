@@ -54,6 +54,32 @@ test "what's kept is tested again, by its own spread" {
   expect window.spread() == Spread { lowest: 100, highest: 100, deviation: 0.0 }
 }
 
+test "a higher confidence waits longer for a fall among negative values" {
+  (confidence, wait, threshold) =
+    each((0.5, 11, 38.582_626), (0.998, 18, 38.455_136), (0.999_999, 26, 39.652_015))
+  var window = Window.new(-1000, 1000, confidence, :spread)
+  expect feed(edit window, in_turn([-10, -30], 1000)).is_empty()
+
+  [only] = feed(edit window, in_turn([-50, -70], 100)) else panic("there should be one cut")
+  expect only.after == wait and only.cut.kept.start == 1000
+  expect only.cut.threshold.is_near(threshold, 1e-6)
+  expect window.count() == 100 and window.mean() == -60.0
+  expect window.spread() == Spread { lowest: -70, highest: -50, deviation: 10.0 }
+}
+
+test "a steady climb is cut at even intervals" {
+  var window = Window.new(0, 30_000, test: :spread)
+  cuts = feed(edit window, List.filled_by(200, i => i))
+  expect cuts.map(found => (found.after, found.cut.kept.start)) == [(96, 48), (144, 96), (192, 144)]
+  for found in cuts {
+    expect found.cut.dropped.count == 48 and found.cut.kept.count == 48
+    expect found.cut.threshold.is_near(47.825_940, 1e-6)
+  }
+
+  expect window.count() == 56 and window.mean() == 171.5
+  expect window.spread()?.lowest == 144 and window.spread()?.highest == 199
+}
+
 test "one far-out value isn't a shift" {
   var window = Window.new(0, 30_000, test: :spread)
   steady = in_turn([90, 110], 1000)

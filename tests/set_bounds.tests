@@ -60,6 +60,35 @@ test "the bounds test measures later shifts against the new bounds" {
   expect feed(edit unchanged, repeated(80, 500)).map(found => found.after) == [21]
 }
 
+test "equal bounds can be widened, and a step of 1 is then cut" {
+  var window = Window.new(7, 7)
+  expect feed(edit window, repeated(7, 1000)).is_empty()
+  expect window.add(8) fails OutOfBounds { value: 8, low: 7, high: 7 }
+  expect window.set_bounds(7, 8).is_empty()
+
+  [only] = feed(edit window, repeated(8, 100)) else panic("there should be one cut")
+  expect only.after == 8 and only.cut.kept.start == 1000
+  expect only.cut.threshold.is_near(0.956_320, 1e-6)
+  expect window.count() == 100 and window.sum() == 800
+}
+
+test "wider bounds bring nothing back, and hide a shift until they're tightened again" {
+  var window = Window.new(0, 100)
+  cuts = feed(edit window, repeated(20, 1000) + repeated(80, 500))
+  expect cuts.map(found => found.cut.kept.start) == [1000]
+  expect window.set_bounds(0, 30_000).is_empty() and window.start() == 1000
+  expect window.count() == 500
+  expect feed(edit window, repeated(20, 500)).is_empty()
+
+  [only] = window.set_bounds(0, 100) else panic("there should be one cut")
+  expect only.cut.kept.start == 1512 and only.cut.threshold.is_near(17.039_378, 1e-6)
+  expect only.cut.dropped == Run { start: 1000, count: 512, sum: 40_240 }
+  expect only.dropped_spread.lowest == 20 and only.dropped_spread.highest == 80
+  expect only.dropped_spread.deviation.is_near(9.077_305, 1e-6)
+  expect window.count() == 488
+  expect window.spread() == Spread { lowest: 20, highest: 20, deviation: 0.0 }
+}
+
 test "the spread test cuts just as it would without the change" {
   var window = Window.new(0, 30_000, test: :spread)
   expect feed(edit window, in_turn([90, 110], 10_000)).is_empty()
