@@ -1,4 +1,4 @@
-// What a program that imports the package can prove about its cuts, from the bounds that it chose.
+// What a program that imports the package can prove about its cuts.
 // Nothing calls these functions. Give their proofs no help: if one needs an invariant or a step,
 // so do the users' programs, and the package has to claim more.
 
@@ -48,6 +48,30 @@ pub fn cuts_of_next(edit window: Window, value: Int) -> List<Cut> {
   }
 
   window.add(value)
+}
+
+// The cuts say where the window now starts, and what's in it.
+pub fn cuts_that_lead_on(edit window: Window, value: Int) -> List<Cut> {
+  claim if succeeds and result.is_empty() { window.count() == (old window).count() + 1 }
+  claim if succeeds and result.last() is some(cut) {
+    cut.kept.start == window.start() and cut.kept.sum == window.sum()
+  }
+
+  claim if succeeds {
+    every cut in result { cut.dropped.start + cut.dropped.count == cut.kept.start }
+  }
+
+  window.add(value)
+}
+
+// Equal bounds never cut, and nor do equal values under the spread test.
+pub fn cuts_of_equal_values(value: Int) -> List<Cut> {
+  claim if succeeds { result.is_empty() }
+
+  var pinned = Window.new(value, value), free = Window.new(0, 100, test: :spread)
+  pinned.add(value)
+  free.add(value)
+  pinned.add(value) + free.add(value)
 }
 
 spec fn details_lie_within(found: DetailedCut, low: Int, high: Int) -> Bool {
