@@ -6,10 +6,11 @@ pub module
 
 must only panic explicitly
 
+import ./bounds_formula
+import ./bounds_test
 import ./buckets { Buckets }
-import ./formula
-import ./hoeffding
-import ./judge { Settings, Test }
+import ./judge { Settings, ChosenTest }
+import ./rounding
 import ./runs
 import ./spreads
 
@@ -79,14 +80,14 @@ pub fn Window.new(low: Int, high: Int, confidence: F64 = 0.998, test: TestKind =
   claim succeeds == (low <= high and 0.0 < confidence < 1.0)
   claim if succeeds {
     result.stream().size == 0
-      and identical(result.settings, Settings { low, high, confidence, test })
+      and identical(result.settings, Settings { low, high, confidence, kind: test })
   }
 
   claim never panics
 
   if low > high { fail :low_above_high }
   if not (0.0 < confidence < 1.0) { fail :confidence_out_of_range }
-  Window { settings: Settings { low, high, confidence, test }, buckets: Buckets.new() }
+  Window { settings: Settings { low, high, confidence, kind: test }, buckets: Buckets.new() }
 }
 
 // Adds the stream's next value, and returns the cuts that it caused, in order. Usually there are
@@ -125,7 +126,7 @@ pub fn Window.add(edit self, value: Int) -> ignorable List<Cut> fails OutOfBound
   claim if succeeds and @settings.low == @settings.high { result.is_empty() }
 
   // They also leave out the spread test on values that are all the same.
-  claim if succeeds and @settings.test == :spread and (old self).holds_only(value) {
+  claim if succeeds and @settings.kind == :spread and (old self).holds_only(value) {
     result.is_empty()
   }
 
@@ -175,7 +176,7 @@ pub fn Window.add_with_spreads(edit self, value: Int) -> ignorable List<Detailed
   claim if succeeds and @settings.low == @settings.high { result.is_empty() }
 
   // They also leave out the spread test on values that are all the same.
-  claim if succeeds and @settings.test == :spread and (old self).holds_only(value) {
+  claim if succeeds and @settings.kind == :spread and (old self).holds_only(value) {
     result.is_empty()
   }
 
@@ -234,7 +235,7 @@ pub fn Window.set_bounds(edit self, low: Int, high: Int) -> ignorable List<Detai
   }
 
   // No history is lost to a change that gives the test nothing new to judge by.
-  claim if succeeds and (@settings.test == :spread or (low, high) == (old self).bounds()) {
+  claim if succeeds and (@settings.kind == :spread or (low, high) == (old self).bounds()) {
     result.is_empty()
   }
 
@@ -272,7 +273,7 @@ fn cut_until_all_pass(settings: Settings, edit buckets: Buckets) -> List<Detaile
   spec values = (old buckets).values()
   claim if all_pass(settings.test_of(values), old buckets) { result.is_empty() }
   claim if settings.low == settings.high { result.is_empty() }
-  claim if settings.test == :spread and (every value in values { value == values[0] }) {
+  claim if settings.kind == :spread and (every value in values { value == values[0] }) {
     result.is_empty()
   }
 
@@ -300,7 +301,7 @@ fn cut_until_all_pass(settings: Settings, edit buckets: Buckets) -> List<Detaile
 // Returns the boundary that fails the test by the most, since it's the likeliest place of the
 // change, or none if they all pass. Of two with the same score it's the older, which drops less.
 // But scores are rounded, so two that would tie exactly may differ.
-fn worst_boundary(test: Test, buckets: Buckets) -> Int? {
+fn worst_boundary(test: ChosenTest, buckets: Buckets) -> Int? {
   claim if result is some(boundary) {
     0 < boundary < buckets.size() and not passes(test, buckets, boundary)
   } else {
@@ -428,7 +429,7 @@ pub fn Window.bucket_count(self) -> Int {
 // Every value that the window has accepted, in order. It's only for claims, and isn't stored.
 pub spec fn Window.stream(self) -> [Int] { @buckets.stream }
 
-spec fn Window.test(self) -> Test { @settings.test_of(@buckets.values()) }
+spec fn Window.test(self) -> ChosenTest { @settings.test_of(@buckets.values()) }
 
 spec fn Window.holds_only(self, only: Int) -> Bool {
   every value in @buckets.values() { value == only }
@@ -448,35 +449,35 @@ spec fn are_in_bounds(settings: Settings, buckets: Buckets) -> Bool {
 
 spec fn records(cuts: [DetailedCut]) -> [Cut] { cuts.map(detailed => detailed.cut) }
 
-spec fn passes(test: Test, buckets: Buckets, boundary: Int) -> Bool {
+spec fn passes(test: ChosenTest, buckets: Buckets, boundary: Int) -> Bool {
   0 < boundary < buckets.size()
     and not test.rejects(buckets.sides(boundary).0, buckets.sides(boundary).1)
 }
 
-spec fn all_pass(test: Test, buckets: Buckets) -> Bool {
+spec fn all_pass(test: ChosenTest, buckets: Buckets) -> Bool {
   every boundary in 1..buckets.size() { passes(test, buckets, boundary) }
 }
 
 // Of the boundaries before `end`, none scores more than `worst`, and no older one scores as much.
-spec fn is_worst(test: Test, buckets: Buckets, worst: Int, end: Int) -> Bool {
+spec fn is_worst(test: ChosenTest, buckets: Buckets, worst: Int, end: Int) -> Bool {
   highest = score_at(test, buckets, worst)
   (every other in 1..end { not (score_at(test, buckets, other) > highest) })
     and every older in 1..worst { not (score_at(test, buckets, older) >= highest) }
 }
 
-spec fn score_at(test: Test, buckets: Buckets, boundary: Int) -> F64 {
+spec fn score_at(test: ChosenTest, buckets: Buckets, boundary: Int) -> F64 {
   if not (0 < boundary < buckets.size()) { return 0.0 }
   test.score(buckets.sides(boundary).0, buckets.sides(boundary).1)
 }
 
 // By README.md's formula, no other failing boundary's gap is a greater multiple of its threshold.
-spec fn fails_by_most(test: Test, buckets: Buckets, worst: Int) -> Bool {
+spec fn fails_by_most(test: ChosenTest, buckets: Buckets, worst: Int) -> Bool {
   0 < worst < buckets.size() and every other in 1..buckets.size() {
     passes(test, buckets, other) or test.is_no_worse(buckets.sides(other), buckets.sides(worst))
   }
 }
 
-proof fn worst_fails_by_most(test: Test, buckets: Buckets, worst: Int) {
+proof fn worst_fails_by_most(test: ChosenTest, buckets: Buckets, worst: Int) {
   require 0 < worst < buckets.size(), not passes(test, buckets, worst)
   require is_worst(test, buckets, worst, buckets.size())
 
@@ -485,8 +486,8 @@ proof fn worst_fails_by_most(test: Test, buckets: Buckets, worst: Int) {
   prove every other in 1..buckets.size() {
     passes(test, buckets, other) or test.is_no_worse(buckets.sides(other), buckets.sides(worst))
   } by {
-    if not passes(test, buckets, other) and test is :bounds(bounds_test) {
-      hoeffding.ranks_as_formula(bounds_test, buckets.sides(other), buckets.sides(worst))
+    if not passes(test, buckets, other) and test is :bounds(chosen) {
+      bounds_test.ranks_as_formula(chosen, buckets.sides(other), buckets.sides(worst))
     }
   }
 }
@@ -518,15 +519,15 @@ spec fn exceeds_threshold(cut: Cut, settings: Settings, stream: [Int]) -> Bool {
   test = settings.test_of(stream[cut.dropped.start..])
   gap = test.formula_gap(cut.dropped, cut.kept)
   not test.formula_applies(cut.dropped, cut.kept)
-    or (formula.is_above(gap, test.formula_threshold(cut.dropped, cut.kept))
-      and formula.is_above(gap, cut.threshold))
+    or (rounding.is_above(gap, test.formula_threshold(cut.dropped, cut.kept))
+      and rounding.is_above(gap, cut.threshold))
 }
 
-spec fn is_within_threshold(test: Test, buckets: Buckets, boundary: Int) -> Bool {
+spec fn is_within_threshold(test: ChosenTest, buckets: Buckets, boundary: Int) -> Bool {
   if not (0 < boundary < buckets.size()) { return false }
   (older, newer) = buckets.sides(boundary)
   not test.formula_applies(older, newer)
-    or formula.is_at_most(test.formula_gap(older, newer), test.formula_threshold(older, newer))
+    or rounding.is_at_most(test.formula_gap(older, newer), test.formula_threshold(older, newer))
 }
 
 spec fn cut_is_in_bounds(cut: Cut, settings: Settings) -> Bool {

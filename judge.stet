@@ -1,45 +1,45 @@
 // Puts the two tests behind one face, so that the window needn't know which was chosen.
 
-import ./bernstein
+import ./bounds_formula
+import ./bounds_test { BoundsTest }
 import ./buckets { Buckets }
-import ./formula
-import ./hoeffding
 import ./runs { Run }
 import ./spread_formula
+import ./spread_test { SpreadTest }
 import ./spreads
 
 pub type TestKind = bounds | spread
 
-pub data Settings { low: Int, high: Int, confidence: F64, test: TestKind }
+pub data Settings { low: Int, high: Int, confidence: F64, kind: TestKind }
 
 // The chosen test, for the values that a window holds now. Adding or dropping any needs a new one.
-pub type Test = bounds(hoeffding.Test) | spread(bernstein.Test)
+pub type ChosenTest = bounds(BoundsTest) | spread(SpreadTest)
 
-pub fn Settings.test_for(self, buckets: Buckets) -> Test {
+pub fn Settings.test_for(self, buckets: Buckets) -> ChosenTest {
   require buckets.size() > 0
 
   claim identical(result, @test_of(buckets.values()))
 
-  match @test {
-    :bounds => :bounds(hoeffding.Test { low: @low, high: @high, confidence: @confidence })
+  match @kind {
+    :bounds => :bounds(BoundsTest { low: @low, high: @high, confidence: @confidence })
     :spread =>
-      :spread(bernstein.Test.new(buckets.count(), buckets.spread(0, buckets.size()), @confidence))
+      :spread(SpreadTest.new(buckets.count(), buckets.spread(0, buckets.size()), @confidence))
   }
 }
 
 // The same, from the values themselves.
-pub spec fn Settings.test_of(self, values: [Int]) -> Test {
-  match @test {
-    :bounds => :bounds(hoeffding.Test { low: @low, high: @high, confidence: @confidence })
+pub spec fn Settings.test_of(self, values: [Int]) -> ChosenTest {
+  match @kind {
+    :bounds => :bounds(BoundsTest { low: @low, high: @high, confidence: @confidence })
     :spread => :spread(spread_formula.test_of(values, @confidence))
   }
 }
 
 // Whether the boundary between two runs fails the test.
-pub spec fn Test.rejects(self, older: Run, newer: Run) -> Bool {
+pub spec fn ChosenTest.rejects(self, older: Run, newer: Run) -> Bool {
   match self {
     :bounds(test) => test.rejects(older, newer)
-    :spread(test) => test.score(older, newer) > bernstein.limit
+    :spread(test) => test.score(older, newer) > spread_test.limit
   }
 }
 
@@ -51,7 +51,7 @@ pub proof fn equal_values_pass(
   older: Run,
   newer: Run,
 ) {
-  claim if settings.test == :spread and (every value in values { value == only }) {
+  claim if settings.kind == :spread and (every value in values { value == only }) {
     not settings.test_of(values).rejects(older, newer)
   }
 
@@ -59,7 +59,7 @@ pub proof fn equal_values_pass(
 }
 
 // Of two boundaries in one window, the worse has the higher score.
-pub fn Test.score(self, older: Run, newer: Run) -> F64 {
+pub fn ChosenTest.score(self, older: Run, newer: Run) -> F64 {
   match self {
     :bounds(test) => test.score(older, newer)
     :spread(test) => test.score(older, newer)
@@ -67,15 +67,15 @@ pub fn Test.score(self, older: Run, newer: Run) -> F64 {
 }
 
 // The highest score that passes in a window of `count` values.
-pub fn Test.limit(self, count: Int) -> F64 {
+pub fn ChosenTest.limit(self, count: Int) -> F64 {
   match self {
     :bounds(test) => test.limit(count)
-    :spread(_) => bernstein.limit
+    :spread(_) => spread_test.limit
   }
 }
 
 // The largest gap between the runs' means that passes, in the units of the values.
-pub fn Test.threshold(self, older: Run, newer: Run) -> F64 {
+pub fn ChosenTest.threshold(self, older: Run, newer: Run) -> F64 {
   match self {
     :bounds(test) => test.threshold(older, newer)
     :spread(test) => test.threshold(older, newer)
@@ -84,31 +84,31 @@ pub fn Test.threshold(self, older: Run, newer: Run) -> F64 {
 
 // The chosen test's gap and threshold by README.md's formula, and whether the claims about them
 // apply.
-pub spec fn Test.formula_gap(self, older: Run, newer: Run) -> F64 {
+pub spec fn ChosenTest.formula_gap(self, older: Run, newer: Run) -> F64 {
   match self {
-    :bounds(test) => formula.gap(test, older, newer)
+    :bounds(test) => bounds_formula.gap(test, older, newer)
     :spread(_) => spread_formula.gap(older, newer)
   }
 }
 
-pub spec fn Test.formula_threshold(self, older: Run, newer: Run) -> F64 {
+pub spec fn ChosenTest.formula_threshold(self, older: Run, newer: Run) -> F64 {
   match self {
-    :bounds(test) => formula.threshold(test, older, newer)
+    :bounds(test) => bounds_formula.threshold(test, older, newer)
     :spread(test) => spread_formula.threshold(test, older, newer)
   }
 }
 
-pub spec fn Test.formula_applies(self, older: Run, newer: Run) -> Bool {
+pub spec fn ChosenTest.formula_applies(self, older: Run, newer: Run) -> Bool {
   match self {
-    :bounds(test) => formula.applies(test, older, newer)
+    :bounds(test) => bounds_formula.applies(test, older, newer)
     :spread(test) => spread_formula.applies(test, older, newer)
   }
 }
 
 // Compares two boundaries, each given as its older and its newer side.
-pub spec fn Test.is_no_worse(self, a: (Run, Run), b: (Run, Run)) -> Bool {
+pub spec fn ChosenTest.is_no_worse(self, a: (Run, Run), b: (Run, Run)) -> Bool {
   match self {
-    :bounds(test) => formula.is_no_worse(test, a, b)
+    :bounds(test) => bounds_formula.is_no_worse(test, a, b)
     :spread(test) => spread_formula.is_no_worse(test, a, b)
   }
 }

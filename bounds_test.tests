@@ -2,7 +2,7 @@ import random
 import ./tests/exact { exact_gap, run_of }
 
 fn threshold_for(low: Int, high: Int, confidence: F64, older_count: Int, newer_count: Int) -> F64 {
-  Test { low, high, confidence }.threshold(run_of(older_count, 0), run_of(newer_count, 0))
+  BoundsTest { low, high, confidence }.threshold(run_of(older_count, 0), run_of(newer_count, 0))
 }
 
 // The expected numbers were worked out from the paper's formula, in 40-digit decimals.
@@ -17,13 +17,13 @@ test "the threshold is the paper's" {
 
 test "a gap fails just above the threshold, in either direction and wherever the bounds are" {
   low = each(0, -1, Int.min_value(), Int.max_value() - 1)
-  hoeffding = Test { low, high: low + 1, confidence: 0.998 }
+  test = BoundsTest { low, high: low + 1, confidence: 0.998 }
   floor = i128(low) * 1000
   half = run_of(1000, floor + 500)
 
   // The threshold is 0.1233.
   for ones in 0..=1000 {
-    expect hoeffding.rejects(half, run_of(1000, floor + ones)) == ((ones - 500).abs() >= 124)
+    expect test.rejects(half, run_of(1000, floor + ones)) == ((ones - 500).abs() >= 124)
   }
 }
 
@@ -36,41 +36,41 @@ test "equal means always pass" (a: Int, b: Int, c: Int, older_count: Count, newe
   [low, mean, high] = [a, b, c].sorted() else panic("three numbers were sorted")
   older = run_of(older_count, i128(mean) * older_count)
   newer = run_of(newer_count, i128(mean) * newer_count)
-  expect not Test { low, high, confidence: each(1e-9, 0.998) }.rejects(older, newer)
+  expect not BoundsTest { low, high, confidence: each(1e-9, 0.998) }.rejects(older, newer)
 }
 
 // The formula as README.md gives it.
-fn readme_threshold(hoeffding: Test, older_count: Int, newer_count: Int) -> F64 {
+fn readme_threshold(test: BoundsTest, older_count: Int, newer_count: Int) -> F64 {
   (n0, n1) = (F64(older_count), F64(newer_count))
-  logarithm = (4.0 * (n0 + n1) / (1.0 - hoeffding.confidence)).ln()
-  F64(i128(hoeffding.high) - hoeffding.low) * ((1.0 / n0 + 1.0 / n1) / 2.0 * logarithm).sqrt()
+  logarithm = (4.0 * (n0 + n1) / (1.0 - test.confidence)).ln()
+  F64(i128(test.high) - test.low) * ((1.0 / n0 + 1.0 / n1) / 2.0 * logarithm).sqrt()
 }
 
 // Moves the newer run's mean from the older one's toward `bound`, and finds by bisection where the
 // boundary begins to fail. The runs on both sides of that place have to agree with the formula.
-fn check_edge(hoeffding: Test, older: Run, newer_count: Int, bound: Int) {
-  expected = readme_threshold(hoeffding, older.count, newer_count)
-  rounding = 1e-14 * F64(i128(hoeffding.high) - hoeffding.low)
+fn check_edge(test: BoundsTest, older: Run, newer_count: Int, bound: Int) {
+  expected = readme_threshold(test, older.count, newer_count)
+  tolerance = 1e-14 * F64(i128(test.high) - test.low)
 
   var passing = older.sum.mul_div(newer_count, older.count, :half_even) else panic("it's a sum")
   var failing = i128(bound) * newer_count
-  threshold = hoeffding.threshold(older, run_of(newer_count, passing))
+  threshold = test.threshold(older, run_of(newer_count, passing))
   expect threshold.is_near(expected, 1e-14 * expected)
 
-  if hoeffding.rejects(older, run_of(newer_count, failing)) {
+  if test.rejects(older, run_of(newer_count, failing)) {
     while (failing - passing).abs() > 1 {
       middle = passing + (failing - passing) / 2
-      is_rejected = hoeffding.rejects(older, run_of(newer_count, middle))
+      is_rejected = test.rejects(older, run_of(newer_count, middle))
       if is_rejected { failing = middle } else { passing = middle }
     }
 
-    expect exact_gap(older, run_of(newer_count, failing)) > max(expected, threshold) - rounding
+    expect exact_gap(older, run_of(newer_count, failing)) > max(expected, threshold) - tolerance
   } else {
     passing = failing
   }
 
-  expect not hoeffding.rejects(older, run_of(newer_count, passing))
-  expect exact_gap(older, run_of(newer_count, passing)) <= min(expected, threshold) + rounding
+  expect not test.rejects(older, run_of(newer_count, passing))
+  expect exact_gap(older, run_of(newer_count, passing)) <= min(expected, threshold) + tolerance
 }
 
 // A random count of each length in binary digits. Any two add up to an Int.
@@ -91,10 +91,10 @@ test "a boundary fails where the formula says, for runs of every length" {
   var rng = random.new(1)
   for older_count in counts_of_every_size(edit rng) {
     for newer_count in counts_of_every_size(edit rng) {
-      hoeffding = Test { low, high, confidence: confidences[rng.below(confidences.size)] }
+      test = BoundsTest { low, high, confidence: confidences[rng.below(confidences.size)] }
       above_low = (i128(high) - low) * older_count / 1000 * rng.below(1001)
       older = run_of(older_count, i128(low) * older_count + above_low)
-      check_edge(hoeffding, older, newer_count, if rng.below(2) == 0 { low } else { high })
+      check_edge(test, older, newer_count, if rng.below(2) == 0 { low } else { high })
     }
   }
 }
@@ -104,9 +104,9 @@ test "a boundary fails where the formula says, for runs of every length" {
 test "the formula's claims apply at the extremes" {
   (least, most) = (Int.min_value(), Int.max_value())
   (low, high) = each((least, least + 1), (most - 1, most), (least, most))
-  hoeffding = Test { low, high, confidence: each(5e-324, 1.0.nextafter(0.0)) }
+  test = BoundsTest { low, high, confidence: each(5e-324, 1.0.nextafter(0.0)) }
   (older_count, newer_count) = (each(1, most), each(1, most))
   older = run_of(older_count, i128(each(least, most)) * older_count)
   newer = run_of(newer_count, i128(each(least, most)) * newer_count)
-  claim formula.applies(hoeffding, older, newer)
+  claim bounds_formula.applies(test, older, newer)
 }

@@ -1,24 +1,26 @@
-// Why the rearranged test agrees with the formula, despite rounding.
+// Why the rearranged bounds test agrees with the formula, despite rounding.
 
-part of hoeffding
+part of bounds_test
 
-proof fn follows_formula(test: Test, older: Run, newer: Run) {
-  spec gap = formula.gap(test, older, newer)
-  spec expected = formula.threshold(test, older, newer)
+import ../rounding
+
+proof fn follows_formula(test: BoundsTest, older: Run, newer: Run) {
+  spec gap = bounds_formula.gap(test, older, newer)
+  spec expected = bounds_formula.threshold(test, older, newer)
   spec limit = test.limit(i128(older.count) + newer.count)
   spec threshold = (limit / effective_count(older, newer)).sqrt()
 
-  claim if formula.applies(test, older, newer) {
+  claim if bounds_formula.applies(test, older, newer) {
     agree(test.score(older, newer) > limit, gap, threshold, expected)
   }
 
-  if formula.applies(test, older, newer) {
+  if bounds_formula.applies(test, older, newer) {
     rearranging_is_safe(
       test.mean_above_low(older) - test.mean_above_low(newer),
-      formula.range(test),
+      bounds_formula.range(test),
       F64(older.count),
       F64(newer.count),
-      formula.logarithm(test, older, newer),
+      bounds_formula.logarithm(test, older, newer),
     )
   }
 }
@@ -26,9 +28,9 @@ proof fn follows_formula(test: Test, older: Run, newer: Run) {
 spec fn agree(is_rejected: Bool, gap: F64, threshold: F64, expected: F64) -> Bool {
   (threshold - expected).abs() <= 1e-14 * expected
     and if is_rejected {
-      formula.is_above(gap, expected) and formula.is_above(gap, threshold)
+      rounding.is_above(gap, expected) and rounding.is_above(gap, threshold)
     } else {
-      formula.is_at_most(gap, expected)
+      rounding.is_at_most(gap, expected)
     }
 }
 
@@ -83,45 +85,51 @@ proof fn errors_add_up(is_rejected: Bool, gap: F64, threshold: F64, expected: F6
 }
 
 // Of two failing boundaries in one window, the one with the higher score has the greater excess.
-pub proof fn ranks_as_formula(test: Test, other: (Run, Run), worst: (Run, Run)) {
+pub proof fn ranks_as_formula(test: BoundsTest, other: (Run, Run), worst: (Run, Run)) {
   require other.0.count + other.1.count == worst.0.count + worst.1.count
   require test.rejects(other.0, other.1), test.rejects(worst.0, worst.1)
   require test.score(other.0, other.1) <= test.score(worst.0, worst.1)
 
-  claim formula.is_no_worse(test, other, worst)
+  claim bounds_formula.is_no_worse(test, other, worst)
 
   spec limit = test.limit(i128(worst.0.count) + worst.1.count)
   spec other_score = test.score(other.0, other.1)
   spec worst_score = test.score(worst.0, worst.1)
-  if formula.applies(test, other.0, other.1) and formula.applies(test, worst.0, worst.1) {
+  if bounds_formula.applies(test, other.0, other.1)
+      and bounds_formula.applies(test, worst.0, worst.1) {
     score_gives_excess(test, other.0, other.1)
     score_gives_excess(test, worst.0, worst.1)
     roots_keep_order(other_score, worst_score, limit)
     errors_keep_order(
       (other_score / limit).sqrt(),
       (worst_score / limit).sqrt(),
-      formula.excess(test, other.0, other.1),
-      formula.excess(test, worst.0, worst.1),
+      bounds_formula.excess(test, other.0, other.1),
+      bounds_formula.excess(test, worst.0, worst.1),
     )
   }
 }
 
 // The excess is the square root of `score / limit`, but for rounding.
-proof fn score_gives_excess(test: Test, older: Run, newer: Run) {
-  require formula.applies(test, older, newer), test.rejects(older, newer)
+proof fn score_gives_excess(test: BoundsTest, older: Run, newer: Run) {
+  require bounds_formula.applies(test, older, newer), test.rejects(older, newer)
 
   spec score = test.score(older, newer)
   spec limit = test.limit(i128(older.count) + newer.count)
   spec root = (score / limit).sqrt()
 
   claim 0.4 <= limit <= 1e42 and score <= 3e59
-  claim (formula.excess(test, older, newer) - root).abs() <= 2e-14 * root
+  claim (bounds_formula.excess(test, older, newer) - root).abs() <= 2e-14 * root
 
   spec shift = test.mean_above_low(older) - test.mean_above_low(newer)
   spec m = effective_count(older, newer)
   follows_formula(test, older, newer)
   rooting_is_safe(shift, m, limit)
-  dividing_is_safe(shift.abs(), (limit / m).sqrt(), formula.threshold(test, older, newer), root)
+  dividing_is_safe(
+    shift.abs(),
+    (limit / m).sqrt(),
+    bounds_formula.threshold(test, older, newer),
+    root,
+  )
 }
 
 proof fn rooting_is_safe(shift: F64, m: F64, limit: F64) {
@@ -154,5 +162,5 @@ proof fn errors_keep_order(low: F64, high: F64, near_low: F64, near_high: F64) {
   require 0.9 <= low <= 1e30, 0.9 <= high <= 1e30, low <= high * (1.0 + 1e-14)
   require (near_low - low).abs() <= 2e-14 * low, (near_high - high).abs() <= 2e-14 * high
 
-  claim formula.is_at_most(near_low, near_high)
+  claim rounding.is_at_most(near_low, near_high)
 }

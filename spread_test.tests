@@ -3,7 +3,7 @@ import ./tests/exact { exact_gap, run_of }
 
 fn threshold_for(spread: (Int, Int, F64), confidence: F64, counts: (Int, Int)) -> F64 {
   (lowest, highest, deviation) = spread
-  Test.new(counts.0 + counts.1, Spread { lowest, highest, deviation }, confidence)
+  SpreadTest.new(counts.0 + counts.1, Spread { lowest, highest, deviation }, confidence)
     .threshold(run_of(counts.0, 0), run_of(counts.1, 0))
 }
 
@@ -39,7 +39,7 @@ test "a gap is right to 15 digits for runs of every length, however close their 
 }
 
 test "equal values score 0" {
-  equal = Test.new(5, Spread { lowest: 7, highest: 7, deviation: 0.0 }, 0.5)
+  equal = SpreadTest.new(5, Spread { lowest: 7, highest: 7, deviation: 0.0 }, 0.5)
   expect equal.score(run_of(2, 14), run_of(3, 21)) == 0.0
 }
 
@@ -51,8 +51,8 @@ test "the formula's claims apply at the extremes" {
   (lowest, highest) = each((least, least + 1), (most - 1, most), (least, most))
   (older_count, newer_count) = each((1, 1), (1, most - 1), (most - 1, 1), (most / 2, most / 2))
   spread = Spread { lowest, highest, deviation: each(0.0, F64(most)) }
-  bernstein = Test.new(older_count + newer_count, spread, each(5e-324, 1.0.nextafter(0.0)))
+  test = SpreadTest.new(older_count + newer_count, spread, each(5e-324, 1.0.nextafter(0.0)))
   older = run_of(older_count, i128(each(lowest, highest)) * older_count)
   newer = run_of(newer_count, i128(each(lowest, highest)) * newer_count)
-  claim spread_formula.applies(bernstein, older, newer)
+  claim spread_formula.applies(test, older, newer)
 }

@@ -6,18 +6,18 @@
 // where k = (1/older count + 1/newer count) * ln(4n / (1 - confidence)). The first is Hoeffding's
 // bound, and the second is Bernstein's.
 
-import ./formula
+import ./rounding
 import ./runs { Run }
 import ./spread_formula
 import ./spreads { Spread }
 import ./wide
 
 // The parts of the formula that are the same at every boundary of one window.
-pub data Test { range: F64, deviation: F64, logarithm: F64 }
+pub data SpreadTest { range: F64, deviation: F64, logarithm: F64 }
 
 // The test for a window of `count` values that have this spread.
-pub fn Test.new(count: Int, spread: Spread, confidence: F64) -> Test {
-  Test {
+pub fn SpreadTest.new(count: Int, spread: Spread, confidence: F64) -> SpreadTest {
+  SpreadTest {
     range: F64(i128(spread.highest) - spread.lowest),
     deviation: spread.deviation,
     logarithm: (4.0 * F64(count) / (1.0 - confidence)).ln(),
@@ -28,15 +28,15 @@ pub fn Test.new(count: Int, spread: Spread, confidence: F64) -> Test {
 pub const limit = 1.0
 
 // How many times its threshold the gap between the runs' means is.
-pub fn Test.score(self, older: Run, newer: Run) -> F64 {
+pub fn SpreadTest.score(self, older: Run, newer: Run) -> F64 {
   spec gap = spread_formula.gap(older, newer)
   spec threshold = spread_formula.threshold(self, older, newer)
 
   claim if spread_formula.applies(self, older, newer) {
     if result > limit {
-      formula.is_above(gap, threshold)
+      rounding.is_above(gap, threshold)
     } else {
-      formula.is_at_most(gap, threshold)
+      rounding.is_at_most(gap, threshold)
     }
   }
 
@@ -48,7 +48,7 @@ pub fn Test.score(self, older: Run, newer: Run) -> F64 {
 }
 
 // The largest gap between the runs' means that passes, in the units of the values.
-pub fn Test.threshold(self, older: Run, newer: Run) -> F64 {
+pub fn SpreadTest.threshold(self, older: Run, newer: Run) -> F64 {
   claim identical(result, spread_formula.threshold(self, older, newer))
   claim if spread_formula.applies(self, older, newer) { 1e-20 <= result <= 1e22 }
 
@@ -69,9 +69,9 @@ fn gap_between(older: Run, newer: Run) -> F64 {
 proof fn dividing_is_safe(gap: F64, threshold: F64) {
   claim if 0.0 <= gap <= 1e20 and 1e-20 <= threshold <= 1e22 {
     if gap / threshold > limit {
-      formula.is_above(gap, threshold)
+      rounding.is_above(gap, threshold)
     } else {
-      formula.is_at_most(gap, threshold)
+      rounding.is_at_most(gap, threshold)
     }
   }
 }
