@@ -6,8 +6,6 @@ pub module
 
 must only panic explicitly
 
-import ./bounds_formula
-import ./bounds_test
 import ./buckets { Buckets }
 import ./judge { Settings, ChosenTest }
 import ./rounding
@@ -486,8 +484,8 @@ proof fn worst_fails_by_most(test: ChosenTest, buckets: Buckets, worst: Int) {
   prove every other in 1..buckets.size() {
     passes(test, buckets, other) or test.is_no_worse(buckets.sides(other), buckets.sides(worst))
   } by {
-    if not passes(test, buckets, other) and test is :bounds(chosen) {
-      bounds_test.ranks_as_formula(chosen, buckets.sides(other), buckets.sides(worst))
+    if not passes(test, buckets, other) {
+      judge.ranks_as_formula(test, buckets.sides(other), buckets.sides(worst))
     }
   }
 }

@@ -1,3 +1,4 @@
+import ./bounds_test { BoundsTest }
 import ./tests/feeding { feed, repeated }
 
 test "an empty window has no mean" {
@@ -55,7 +56,7 @@ fn worst_boundary_of(values: [Int]) -> Int? {
   for value in values { buckets.push(value) }
 
   // With bounds this tight, every gap fails.
-  worst_boundary(:bounds(bounds_test.BoundsTest { low: 0, high: 0, confidence: 0.5 }), buckets)
+  worst_boundary(:bounds(BoundsTest { low: 0, high: 0, confidence: 0.5 }), buckets)
 }
 
 test "the worst boundary is chosen, and the older of two with the same score" {

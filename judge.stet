@@ -1,4 +1,5 @@
-// Puts the two tests behind one face, so that the window needn't know which was chosen.
+// Puts the two tests behind one face, so that the window needn't know which was chosen. Each has
+// the same four methods, a file with its formula, and the lemma `ranks_as_formula`.
 
 import ./bounds_formula
 import ./bounds_test { BoundsTest }
@@ -39,23 +40,8 @@ pub spec fn Settings.test_of(self, values: [Int]) -> ChosenTest {
 pub spec fn ChosenTest.rejects(self, older: Run, newer: Run) -> Bool {
   match self {
     :bounds(test) => test.rejects(older, newer)
-    :spread(test) => test.score(older, newer) > spread_test.limit
+    :spread(test) => test.rejects(older, newer)
   }
-}
-
-// The spread test never fails a window whose values are all the same.
-pub proof fn equal_values_pass(
-  settings: Settings,
-  values: [Int],
-  only: Int,
-  older: Run,
-  newer: Run,
-) {
-  claim if settings.kind == :spread and (every value in values { value == only }) {
-    not settings.test_of(values).rejects(older, newer)
-  }
-
-  if values.size > 0 { spreads.extremes_are_exact(values) }
 }
 
 // Of two boundaries in one window, the worse has the higher score.
@@ -70,7 +56,7 @@ pub fn ChosenTest.score(self, older: Run, newer: Run) -> F64 {
 pub fn ChosenTest.limit(self, count: Int) -> F64 {
   match self {
     :bounds(test) => test.limit(count)
-    :spread(_) => spread_test.limit
+    :spread(test) => test.limit(count)
   }
 }
 
@@ -111,4 +97,34 @@ pub spec fn ChosenTest.is_no_worse(self, a: (Run, Run), b: (Run, Run)) -> Bool {
     :bounds(test) => bounds_formula.is_no_worse(test, a, b)
     :spread(test) => spread_formula.is_no_worse(test, a, b)
   }
+}
+
+// Of two failing boundaries in one window, the one with the higher score is the worse by the
+// formula too.
+pub proof fn ranks_as_formula(chosen: ChosenTest, other: (Run, Run), worst: (Run, Run)) {
+  require other.0.count + other.1.count == worst.0.count + worst.1.count
+  require chosen.rejects(other.0, other.1), chosen.rejects(worst.0, worst.1)
+  require chosen.score(other.0, other.1) <= chosen.score(worst.0, worst.1)
+
+  claim chosen.is_no_worse(other, worst)
+
+  match chosen {
+    :bounds(test) => bounds_test.ranks_as_formula(test, other, worst)
+    :spread(test) => spread_test.ranks_as_formula(test, other, worst)
+  }
+}
+
+// The spread test never fails a window whose values are all the same.
+pub proof fn equal_values_pass(
+  settings: Settings,
+  values: [Int],
+  only: Int,
+  older: Run,
+  newer: Run,
+) {
+  claim if settings.kind == :spread and (every value in values { value == only }) {
+    not settings.test_of(values).rejects(older, newer)
+  }
+
+  if values.size > 0 { spreads.extremes_are_exact(values) }
 }

@@ -24,28 +24,28 @@ pub fn SpreadTest.new(count: Int, spread: Spread, confidence: F64) -> SpreadTest
   }
 }
 
-// The highest score that passes.
-pub const limit = 1.0
-
-// How many times its threshold the gap between the runs' means is.
-pub fn SpreadTest.score(self, older: Run, newer: Run) -> F64 {
+// Whether the boundary between two runs fails the test.
+pub fn SpreadTest.rejects(self, older: Run, newer: Run) -> Bool {
   spec gap = spread_formula.gap(older, newer)
   spec threshold = spread_formula.threshold(self, older, newer)
 
   claim if spread_formula.applies(self, older, newer) {
-    if result > limit {
-      rounding.is_above(gap, threshold)
-    } else {
-      rounding.is_at_most(gap, threshold)
-    }
+    if result { rounding.is_above(gap, threshold) } else { rounding.is_at_most(gap, threshold) }
   }
 
   proof dividing_is_safe(gap, @threshold(older, newer))
+  @score(older, newer) > @limit(i128(older.count) + newer.count)
+}
 
+// How many times its threshold the gap between the runs' means is.
+pub fn SpreadTest.score(self, older: Run, newer: Run) -> F64 {
   // If the values are all equal, the gap and the threshold are both 0.
   if @range == 0.0 { return 0.0 }
   gap_between(older, newer) / @threshold(older, newer)
 }
+
+// The highest score that passes. A score already allows for the count, so this is the same for any.
+pub fn SpreadTest.limit(self, _count: i128) -> F64 { 1.0 }
 
 // The largest gap between the runs' means that passes, in the units of the values.
 pub fn SpreadTest.threshold(self, older: Run, newer: Run) -> F64 {
@@ -68,10 +68,18 @@ fn gap_between(older: Run, newer: Run) -> F64 {
 
 proof fn dividing_is_safe(gap: F64, threshold: F64) {
   claim if 0.0 <= gap <= 1e20 and 1e-20 <= threshold <= 1e22 {
-    if gap / threshold > limit {
+    if gap / threshold > 1.0 {
       rounding.is_above(gap, threshold)
     } else {
       rounding.is_at_most(gap, threshold)
     }
   }
+}
+
+// Of two failing boundaries in one window, the one with the higher score has the greater excess.
+pub proof fn ranks_as_formula(test: SpreadTest, other: (Run, Run), worst: (Run, Run)) {
+  require test.rejects(other.0, other.1), test.rejects(worst.0, worst.1)
+  require test.score(other.0, other.1) <= test.score(worst.0, worst.1)
+
+  claim spread_formula.is_no_worse(test, other, worst)
 }
