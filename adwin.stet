@@ -7,9 +7,14 @@ pub module
 must only panic explicitly
 
 import ./buckets { Buckets }
-import ./judge { Settings, ChosenTest }
-import ./rounding
+import ./cut_rules {
+  are_in_bounds, cut_is_in_bounds, details_are_in_bounds, exceeds_threshold, has_true_spreads,
+  is_justified, is_within_threshold, lead_from_to, records,
+}
+import ./cutting { cut_until_all_pass }
+import ./judge { ChosenTest, Settings }
 import ./runs
+import ./search { all_pass, fails_by_most }
 import ./spreads
 
 pub type Window { settings: Settings, buckets: Buckets }
@@ -254,90 +259,6 @@ pub fn Window.set_bounds(edit self, low: Int, high: Int) -> ignorable List<Detai
   if @buckets.size() == 0 { [] } else { cut_until_all_pass(@settings, edit @buckets) }
 }
 
-// Cuts at the worst failing boundary until there's none, and returns the cuts in order.
-fn cut_until_all_pass(settings: Settings, edit buckets: Buckets) -> List<DetailedCut> {
-  proved require buckets.size() > 0, are_in_bounds(settings, buckets)
-
-  claim all_pass(settings.test_of(buckets.values()), buckets)
-  claim are_in_bounds(settings, buckets) and buckets.stream == old buckets.stream
-  claim if result.is_empty() { identical(buckets, old buckets) }
-  claim every detailed in result { has_true_spreads(detailed, buckets.stream) }
-  claim every detailed in result { details_are_in_bounds(detailed, settings) }
-  claim lead_from_to(records(result), (old buckets).start(), buckets.start())
-  claim every cut in records(result) { is_justified(cut, settings, buckets.stream) }
-  claim every cut in records(result) { exceeds_threshold(cut, settings, buckets.stream) }
-
-  // When there are no cuts.
-  spec values = (old buckets).values()
-  claim if all_pass(settings.test_of(values), old buckets) { result.is_empty() }
-  claim if settings.low == settings.high { result.is_empty() }
-  claim if settings.kind == :spread and (every value in values { value == values[0] }) {
-    result.is_empty()
-  }
-
-  var cuts = List<DetailedCut>()
-  loop {
-    invariant lead_from_to(records(cuts), (old buckets).start(), buckets.start())
-    decreases buckets.size()
-
-    test = settings.test_for(buckets)
-    boundary = worst_boundary(test, buckets) else return cuts
-    (dropped, kept) = buckets.sides(boundary)
-    proof judge.equal_values_pass(settings, buckets.values(), buckets.values()[0], dropped, kept)
-    proof side_is_in_bounds(dropped, settings, buckets.stream)
-    proof side_is_in_bounds(kept, settings, buckets.stream)
-    cuts.push(DetailedCut {
-      cut: Cut { dropped, kept, threshold: test.threshold(dropped, kept) },
-      dropped_spread: buckets.spread(0, boundary),
-      kept_spread: buckets.spread(boundary, buckets.size()),
-    })
-
-    buckets.drop_before(boundary)
-  }
-}
-
-// Returns the boundary that fails the test by the most, since it's the likeliest place of the
-// change, or none if they all pass. Of two with the same score it's the older, which drops less.
-// But scores are rounded, so two that would tie exactly may differ.
-fn worst_boundary(test: ChosenTest, buckets: Buckets) -> Int? {
-  claim if result is some(boundary) {
-    0 < boundary < buckets.size() and not passes(test, buckets, boundary)
-  } else {
-    all_pass(test, buckets)
-  }
-
-  claim if result is some(boundary) { is_worst(test, buckets, boundary, buckets.size()) }
-  claim if result is some(boundary) { fails_by_most(test, buckets, boundary) }
-
-  limit = test.limit(buckets.count())
-  var worst: Int? = none, score_to_beat = limit
-  for boundary in 1..buckets.size() {
-    invariant if worst is some(found) {
-      0 < found < buckets.size() and not passes(test, buckets, found) and score_to_beat > limit
-    } else {
-      identical(score_to_beat, limit) and every done in 1..boundary { passes(test, buckets, done) }
-    }
-
-    invariant if worst is some(found) {
-      found < boundary
-        and identical(score_to_beat, score_at(test, buckets, found))
-        and is_worst(test, buckets, found, boundary)
-    } else {
-      every done in 1..boundary { not (score_at(test, buckets, done) > limit) }
-    }
-
-    (older, newer) = buckets.sides(boundary)
-    score = test.score(older, newer)
-    if score > score_to_beat { (worst, score_to_beat) = (boundary, score) }
-  }
-
-  if worst is some(found) {
-    proof worst_fails_by_most(test, buckets, found)
-  }
-
-  worst
-}
-
 // The low and the high bound that the window has now.
 pub fn Window.bounds(self) -> (Int, Int) {
   claim @holds_only_between(result.0, result.1)
@@ -435,133 +356,4 @@ spec fn Window.holds_only(self, only: Int) -> Bool {
 
 spec fn Window.holds_only_between(self, low: Int, high: Int) -> Bool {
   every value in @buckets.values() { low <= value <= high }
-}
-
-// Every value that's still held is within the bounds. It's said by position in the stream, which
-// the prover follows through a push or a drop much sooner than it does a slice.
-spec fn are_in_bounds(settings: Settings, buckets: Buckets) -> Bool {
-  every at in buckets.start()..buckets.stream.size {
-    settings.low <= buckets.stream[at] <= settings.high
-  }
-}
-
-spec fn records(cuts: [DetailedCut]) -> [Cut] { cuts.map(detailed => detailed.cut) }
-
-spec fn passes(test: ChosenTest, buckets: Buckets, boundary: Int) -> Bool {
-  0 < boundary < buckets.size()
-    and not test.rejects(buckets.sides(boundary).0, buckets.sides(boundary).1)
-}
-
-spec fn all_pass(test: ChosenTest, buckets: Buckets) -> Bool {
-  every boundary in 1..buckets.size() { passes(test, buckets, boundary) }
-}
-
-// Of the boundaries before `end`, none scores more than `worst`, and no older one scores as much.
-spec fn is_worst(test: ChosenTest, buckets: Buckets, worst: Int, end: Int) -> Bool {
-  highest = score_at(test, buckets, worst)
-  (every other in 1..end { not (score_at(test, buckets, other) > highest) })
-    and every older in 1..worst { not (score_at(test, buckets, older) >= highest) }
-}
-
-spec fn score_at(test: ChosenTest, buckets: Buckets, boundary: Int) -> F64 {
-  if not (0 < boundary < buckets.size()) { return 0.0 }
-  test.score(buckets.sides(boundary).0, buckets.sides(boundary).1)
-}
-
-// By README.md's formula, no other failing boundary's gap is a greater multiple of its threshold.
-spec fn fails_by_most(test: ChosenTest, buckets: Buckets, worst: Int) -> Bool {
-  0 < worst < buckets.size() and every other in 1..buckets.size() {
-    passes(test, buckets, other) or test.is_no_worse(buckets.sides(other), buckets.sides(worst))
-  }
-}
-
-proof fn worst_fails_by_most(test: ChosenTest, buckets: Buckets, worst: Int) {
-  require 0 < worst < buckets.size(), not passes(test, buckets, worst)
-  require is_worst(test, buckets, worst, buckets.size())
-
-  claim fails_by_most(test, buckets, worst)
-
-  prove every other in 1..buckets.size() {
-    passes(test, buckets, other) or test.is_no_worse(buckets.sides(other), buckets.sides(worst))
-  } by {
-    if not passes(test, buckets, other) {
-      judge.ranks_as_formula(test, buckets.sides(other), buckets.sides(worst))
-    }
-  }
-}
-
-// The cut's two sides are exact, they meet, the newer one reaches the end of the stream, and the
-// boundary between them fails the test, which knows of no values but theirs.
-spec fn is_justified(cut: Cut, settings: Settings, stream: [Int]) -> Bool {
-  if not cut.dropped.describes(stream) { return false }
-  test = settings.test_of(stream[cut.dropped.start..])
-  cut.kept.describes(stream)
-    and cut.dropped.end() == cut.kept.start
-    and cut.kept.end() == stream.size
-    and test.rejects(cut.dropped, cut.kept)
-    and identical(cut.threshold, test.threshold(cut.dropped, cut.kept))
-}
-
-spec fn has_true_spreads(detailed: DetailedCut, stream: [Int]) -> Bool {
-  (dropped, kept) = (detailed.cut.dropped, detailed.cut.kept)
-  dropped.end() <= stream.size
-    and kept.end() <= stream.size
-    and detailed.dropped_spread.describes(stream[dropped.start..dropped.end()])
-    and detailed.kept_spread.describes(stream[kept.start..kept.end()])
-}
-
-// The gap between the cut's means is above both the formula's threshold and the one that it
-// records.
-spec fn exceeds_threshold(cut: Cut, settings: Settings, stream: [Int]) -> Bool {
-  if cut.dropped.start > stream.size { return false }
-  test = settings.test_of(stream[cut.dropped.start..])
-  gap = test.formula_gap(cut.dropped, cut.kept)
-  not test.formula_applies(cut.dropped, cut.kept)
-    or (rounding.is_above(gap, test.formula_threshold(cut.dropped, cut.kept))
-      and rounding.is_above(gap, cut.threshold))
-}
-
-spec fn is_within_threshold(test: ChosenTest, buckets: Buckets, boundary: Int) -> Bool {
-  if not (0 < boundary < buckets.size()) { return false }
-  (older, newer) = buckets.sides(boundary)
-  not test.formula_applies(older, newer)
-    or rounding.is_at_most(test.formula_gap(older, newer), test.formula_threshold(older, newer))
-}
-
-spec fn cut_is_in_bounds(cut: Cut, settings: Settings) -> Bool {
-  run_is_in_bounds(cut.dropped, settings) and run_is_in_bounds(cut.kept, settings)
-}
-
-spec fn details_are_in_bounds(detailed: DetailedCut, settings: Settings) -> Bool {
-  (dropped, kept) = (detailed.dropped_spread, detailed.kept_spread)
-  cut_is_in_bounds(detailed.cut, settings)
-    and settings.low <= dropped.lowest <= dropped.highest <= settings.high
-    and settings.low <= kept.lowest <= kept.highest <= settings.high
-}
-
-spec fn run_is_in_bounds(run: Run, settings: Settings) -> Bool {
-  settings.low * run.count <= run.sum <= settings.high * run.count
-    and F64(settings.low) <= run.mean() <= F64(settings.high)
-}
-
-// A run of values that are within the bounds has its sum, mean, lowest and highest within them.
-proof fn side_is_in_bounds(run: Run, settings: Settings, stream: [Int]) {
-  require run.describes(stream)
-  require every value in stream[run.start..run.end()] { settings.low <= value <= settings.high }
-
-  spec values = stream[run.start..run.end()]
-
-  claim run_is_in_bounds(run, settings)
-  claim settings.low <= spreads.lowest_of(values) <= spreads.highest_of(values) <= settings.high
-
-  spreads.extremes_are_exact(values)
-  prove settings.low * run.count <= run.sum <= settings.high * run.count
-  runs.conversion_keeps_order(settings.low, run.mean_rounded_down())
-  runs.conversion_keeps_order(run.mean_rounded_up(), settings.high)
-}
-
-// The cuts, one after another, move the start of a window from `from` to `to`.
-spec fn lead_from_to(cuts: [Cut], from: Int, to: Int) -> Bool {
-  last = cuts.last() else return from == to
-  last.kept.start == to and lead_from_to(cuts[..cuts.size - 1], from, last.dropped.start)
 }
