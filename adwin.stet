@@ -8,8 +8,8 @@ must only panic explicitly
 
 import ./buckets { Buckets }
 import ./cut_rules {
-  are_in_bounds, cut_is_in_bounds, details_are_in_bounds, exceeds_threshold, has_true_spreads,
-  is_justified, is_within_threshold, lead_from_to, records,
+  extremes_are_within, sums_and_means_are_within, exceeds_threshold, has_true_spreads, is_justified,
+  is_within_threshold, lead_from_to, records,
 }
 import ./cutting { cut_until_all_pass }
 import ./judge { ChosenTest, Settings }
@@ -20,7 +20,7 @@ import ./spreads
 pub type Window { settings: Settings, buckets: Buckets }
   // No failing boundary is overlooked.
   claim all_pass(@settings.test_of(@buckets.values()), @buckets)
-  claim are_in_bounds(@settings, @buckets)
+  claim @buckets.values_are_within(@settings.low, @settings.high)
   claim @settings.low <= @settings.high and 0.0 < @settings.confidence < 1.0
 
 // What a shift is measured against: the `:bounds`, or the `:spread` of the window's own values.
@@ -110,7 +110,9 @@ pub fn Window.add(edit self, value: Int) -> ignorable List<Cut> fails OutOfBound
   // Both sides of each cut are within the bounds. Callers' proofs need this said here, since
   // Window's own claims don't cover the values that it has dropped.
   claim if succeeds {
-    every cut in result { cut_is_in_bounds(cut, @settings) }
+    every cut in result {
+      sums_and_means_are_within(cut, @settings.low, @settings.high)
+    }
   }
 
   // By README.md's formula, each cut's gap was too large, and no gap that's left is.
@@ -129,7 +131,9 @@ pub fn Window.add(edit self, value: Int) -> ignorable List<Cut> fails OutOfBound
   claim if succeeds and @settings.low == @settings.high { result.is_empty() }
 
   // They also leave out the spread test on values that are all the same.
-  claim if succeeds and @settings.kind == :spread and (old self).holds_only(value) {
+  claim if succeeds
+      and @settings.kind == :spread
+      and spreads.are_all_equal(@stream()[(old self).start()..]) {
     result.is_empty()
   }
 
@@ -154,7 +158,10 @@ pub fn Window.add_with_spreads(edit self, value: Int) -> ignorable List<Detailed
 
   // Both sides of each cut are within the bounds, and so are their lowests and highests.
   claim if succeeds {
-    every detailed in result { details_are_in_bounds(detailed, @settings) }
+    every detailed in result {
+      sums_and_means_are_within(detailed.cut, @settings.low, @settings.high)
+        and extremes_are_within(detailed, @settings.low, @settings.high)
+    }
   }
 
   // The cuts account for all that was dropped, and each was called for.
@@ -179,7 +186,9 @@ pub fn Window.add_with_spreads(edit self, value: Int) -> ignorable List<Detailed
   claim if succeeds and @settings.low == @settings.high { result.is_empty() }
 
   // They also leave out the spread test on values that are all the same.
-  claim if succeeds and @settings.kind == :spread and (old self).holds_only(value) {
+  claim if succeeds
+      and @settings.kind == :spread
+      and spreads.are_all_equal(@stream()[(old self).start()..]) {
     result.is_empty()
   }
 
@@ -200,7 +209,7 @@ pub fn Window.add_with_spreads(edit self, value: Int) -> ignorable List<Detailed
 // could leave them, and the bounds test could cut without the confidence that was chosen.
 pub fn Window.set_bounds(edit self, low: Int, high: Int) -> ignorable List<DetailedCut>
     fails BadBounds {
-  claim succeeds == (low <= high and (old self).holds_only_between(low, high))
+  claim succeeds == (low <= high and (old @buckets).values_are_within(low, high))
   claim if low > high { fails :low_above_high }
   claim if fails BadBounds.values_outside(held) { held.describes(@stream()[@start()..]) }
   claim if fails { identical(self, old self) }
@@ -220,7 +229,10 @@ pub fn Window.set_bounds(edit self, low: Int, high: Int) -> ignorable List<Detai
   }
 
   claim if succeeds {
-    every detailed in result { details_are_in_bounds(detailed, @settings) }
+    every detailed in result {
+      sums_and_means_are_within(detailed.cut, @settings.low, @settings.high)
+        and extremes_are_within(detailed, @settings.low, @settings.high)
+    }
   }
 
   claim if succeeds { lead_from_to(records(result), (old self).start(), @start()) }
@@ -261,7 +273,7 @@ pub fn Window.set_bounds(edit self, low: Int, high: Int) -> ignorable List<Detai
 
 // The low and the high bound that the window has now.
 pub fn Window.bounds(self) -> (Int, Int) {
-  claim @holds_only_between(result.0, result.1)
+  claim @buckets.values_are_within(result.0, result.1)
   claim never panics
 
   (@settings.low, @settings.high)
@@ -281,9 +293,7 @@ pub fn Window.mean(self) -> F64? {
   claim never panics
 
   whole = try @buckets.whole()
-  prove @settings.low * whole.count <= @sum() <= @settings.high * whole.count
-  proof runs.conversion_keeps_order(@settings.low, whole.mean_rounded_down())
-  proof runs.conversion_keeps_order(whole.mean_rounded_up(), @settings.high)
+  proof runs.values_bound_sum_and_mean(whole, @stream(), @settings.low, @settings.high)
   whole.mean()
 }
 
@@ -349,11 +359,3 @@ pub fn Window.bucket_count(self) -> Int {
 pub spec fn Window.stream(self) -> [Int] { @buckets.stream }
 
 spec fn Window.test(self) -> ChosenTest { @settings.test_of(@buckets.values()) }
-
-spec fn Window.holds_only(self, only: Int) -> Bool {
-  every value in @buckets.values() { value == only }
-}
-
-spec fn Window.holds_only_between(self, low: Int, high: Int) -> Bool {
-  every value in @buckets.values() { low <= value <= high }
-}

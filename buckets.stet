@@ -75,6 +75,12 @@ pub fn Buckets.sum(self) -> i128 {
 // The values that are held. It's only for claims.
 pub spec fn Buckets.values(self) -> [Int] { @stream[@start()..] }
 
+// It's said by position in the stream, which the prover follows through a push or a drop much
+// sooner than it does a slice.
+pub spec fn Buckets.values_are_within(self, low: Int, high: Int) -> Bool {
+  every at in @start()..@stream.size { low <= @stream[at] <= high }
+}
+
 // Returns all the values that are held, or none if there aren't any.
 pub fn Buckets.whole(self) -> Run? {
   claim (result is none) == (@count() == 0)

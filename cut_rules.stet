@@ -5,16 +5,6 @@ import ./adwin { Cut, DetailedCut }
 import ./buckets { Buckets }
 import ./judge { ChosenTest, Settings }
 import ./rounding
-import ./runs { Run }
-import ./spreads
-
-// Every value that's still held is within the bounds. It's said by position in the stream, which
-// the prover follows through a push or a drop much sooner than it does a slice.
-pub spec fn are_in_bounds(settings: Settings, buckets: Buckets) -> Bool {
-  every at in buckets.start()..buckets.stream.size {
-    settings.low <= buckets.stream[at] <= settings.high
-  }
-}
 
 pub spec fn records(cuts: [DetailedCut]) -> [Cut] { cuts.map(detailed => detailed.cut) }
 
@@ -56,36 +46,13 @@ pub spec fn is_within_threshold(test: ChosenTest, buckets: Buckets, boundary: In
     or rounding.is_at_most(test.formula_gap(older, newer), test.formula_threshold(older, newer))
 }
 
-pub spec fn cut_is_in_bounds(cut: Cut, settings: Settings) -> Bool {
-  run_is_in_bounds(cut.dropped, settings) and run_is_in_bounds(cut.kept, settings)
+pub spec fn sums_and_means_are_within(cut: Cut, low: Int, high: Int) -> Bool {
+  cut.dropped.sum_and_mean_are_within(low, high) and cut.kept.sum_and_mean_are_within(low, high)
 }
 
-pub spec fn details_are_in_bounds(detailed: DetailedCut, settings: Settings) -> Bool {
-  (dropped, kept) = (detailed.dropped_spread, detailed.kept_spread)
-  cut_is_in_bounds(detailed.cut, settings)
-    and settings.low <= dropped.lowest <= dropped.highest <= settings.high
-    and settings.low <= kept.lowest <= kept.highest <= settings.high
-}
-
-spec fn run_is_in_bounds(run: Run, settings: Settings) -> Bool {
-  settings.low * run.count <= run.sum <= settings.high * run.count
-    and F64(settings.low) <= run.mean() <= F64(settings.high)
-}
-
-// A run of values that are within the bounds has its sum, mean, lowest and highest within them.
-pub proof fn side_is_in_bounds(run: Run, settings: Settings, stream: [Int]) {
-  require run.describes(stream)
-  require every value in stream[run.start..run.end()] { settings.low <= value <= settings.high }
-
-  spec values = stream[run.start..run.end()]
-
-  claim run_is_in_bounds(run, settings)
-  claim settings.low <= spreads.lowest_of(values) <= spreads.highest_of(values) <= settings.high
-
-  spreads.extremes_are_exact(values)
-  prove settings.low * run.count <= run.sum <= settings.high * run.count
-  runs.conversion_keeps_order(settings.low, run.mean_rounded_down())
-  runs.conversion_keeps_order(run.mean_rounded_up(), settings.high)
+pub spec fn extremes_are_within(detailed: DetailedCut, low: Int, high: Int) -> Bool {
+  detailed.dropped_spread.extremes_are_within(low, high)
+    and detailed.kept_spread.extremes_are_within(low, high)
 }
 
 // The cuts, one after another, move the start of a window from `from` to `to`.

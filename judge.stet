@@ -115,14 +115,8 @@ pub proof fn ranks_as_formula(chosen: ChosenTest, other: (Run, Run), worst: (Run
 }
 
 // The spread test never fails a window whose values are all the same.
-pub proof fn equal_values_pass(
-  settings: Settings,
-  values: [Int],
-  only: Int,
-  older: Run,
-  newer: Run,
-) {
-  claim if settings.kind == :spread and (every value in values { value == only }) {
+pub proof fn equal_values_pass(settings: Settings, values: [Int], older: Run, newer: Run) {
+  claim if settings.kind == :spread and spreads.are_all_equal(values) {
     not settings.test_of(values).rejects(older, newer)
   }
 

@@ -49,7 +49,7 @@ pub spec fn is_near_quotient(mean: F64, sum: Int, count: Int) -> Bool {
 
 spec fn is_int(n: Int) -> Bool { Int.min_value() <= n <= Int.max_value() }
 
-pub proof fn conversion_keeps_order(a: Int, b: Int) {
+proof fn conversion_keeps_order(a: Int, b: Int) {
   require Int.min_value() <= a <= b <= Int.max_value()
 
   claim F64(a) <= F64(b)
@@ -74,4 +74,21 @@ pub spec fn Run.end(self) -> Int { @start + @count }
 // Whether this is an exact summary of a part of the stream.
 pub spec fn Run.describes(self, stream: [Int]) -> Bool {
   @end() <= stream.size and @sum == stream[@start..@end()].sum()
+}
+
+pub spec fn Run.sum_and_mean_are_within(self, low: Int, high: Int) -> Bool {
+  low * @count <= @sum <= high * @count and F64(low) <= @mean() <= F64(high)
+}
+
+// Any bounds on a run's values are bounds on its sum and its mean, despite rounding.
+pub proof fn values_bound_sum_and_mean(run: Run, stream: [Int], low: Int, high: Int) {
+  require is_int(low), is_int(high), run.describes(stream)
+  require every value in stream[run.start..run.end()] { low <= value <= high }
+
+  claim run.sum_and_mean_are_within(low, high)
+
+  prove low * run.count <= run.sum <= high * run.count
+
+  conversion_keeps_order(low, run.mean_rounded_down())
+  conversion_keeps_order(run.mean_rounded_up(), high)
 }

@@ -54,6 +54,14 @@ pub spec fn Spread.describes(self, values: [Int]) -> Bool {
     and identical(@deviation, deviation_of(values))
 }
 
+pub spec fn Spread.extremes_are_within(self, low: Int, high: Int) -> Bool {
+  low <= @lowest <= @highest <= high
+}
+
+pub spec fn are_all_equal(values: [Int]) -> Bool {
+  every value in values { value == values[0] }
+}
+
 pub spec fn lowest_of(values: [Int]) -> Int {
   opaque
 
