@@ -1,20 +1,19 @@
 // An average that chooses its own window length, by the ADWIN method. The window grows while a
 // stream of whole numbers stays steady, and drops its older part once that part's mean is
 // significantly different.
+//
+// cutting.stet makes the cuts, and cut_rules.stet spells out what's claimed of them here.
 
 pub module
 
 must only panic explicitly
 
 import ./buckets { Buckets }
-import ./cut_rules {
-  extremes_are_within, sums_and_means_are_within, exceeds_threshold, has_true_spreads, is_justified,
-  is_within_threshold, lead_from_to, records,
-}
+import ./cut_rules { are_sound, are_sound_with_spreads, is_where_to_cut, no_gap_is_too_large }
 import ./cutting { cut_until_all_pass }
 import ./judge { ChosenTest, Settings }
 import ./runs
-import ./search { all_pass, fails_by_most }
+import ./search { all_pass }
 import ./spreads
 
 pub type Window { settings: Settings, buckets: Buckets }
@@ -22,6 +21,13 @@ pub type Window { settings: Settings, buckets: Buckets }
   claim all_pass(@settings.test_of(@buckets.values()), @buckets)
   claim @buckets.values_are_within(@settings.low, @settings.high)
   claim @settings.low <= @settings.high and 0.0 < @settings.confidence < 1.0
+
+  // These hold of every call that changes a window.
+  claim every method {
+    if fails { identical(self, old self) }
+  }
+
+  claim every method { no_gap_is_too_large(@test(), @buckets) }
 
 // What a shift is measured against: the `:bounds`, or the `:spread` of the window's own values.
 pub type TestKind = judge.TestKind
@@ -97,46 +103,9 @@ pub fn Window.new(low: Int, high: Int, confidence: F64 = 0.998, test: TestKind =
 // none. There can be several, since what's kept by one cut is tested again.
 pub fn Window.add(edit self, value: Int) -> ignorable List<Cut> fails OutOfBounds {
   claim succeeds == (@settings.low <= value <= @settings.high)
-  claim if fails { identical(self, old self) }
-  claim identical(@settings, old @settings)
-  claim if succeeds { @stream() == (old self).stream() + [value] and @count() >= 1 }
-
-  // The cuts account for all that was dropped, and each was called for.
-  claim if succeeds { lead_from_to(result, (old self).start(), @start()) }
-  claim if succeeds {
-    every cut in result { is_justified(cut, @settings, @stream()) }
-  }
-
-  // Both sides of each cut are within the bounds. Callers' proofs need this said here, since
-  // Window's own claims don't cover the values that it has dropped.
-  claim if succeeds {
-    every cut in result {
-      sums_and_means_are_within(cut, @settings.low, @settings.high)
-    }
-  }
-
-  // By README.md's formula, each cut's gap was too large, and no gap that's left is.
-  claim if succeeds {
-    every cut in result { exceeds_threshold(cut, @settings, @stream()) }
-  }
-
-  claim every boundary in 1..@buckets.size() { is_within_threshold(@test(), @buckets, boundary) }
-
-  // Each cut falls at the boundary that fails by the most.
-  claim before Buckets.drop_before(held, boundary) {
-    fails_by_most((old @settings).test_of(held.values()), held, boundary)
-  }
-
-  // The formula's claims leave out equal bounds, where every value is the same.
-  claim if succeeds and @settings.low == @settings.high { result.is_empty() }
-
-  // They also leave out the spread test on values that are all the same.
-  claim if succeeds
-      and @settings.kind == :spread
-      and spreads.are_all_equal(@stream()[(old self).start()..]) {
-    result.is_empty()
-  }
-
+  claim if succeeds { @has_added(value, old self) }
+  claim if succeeds { are_sound(result, @settings, (old self).start(), @buckets) }
+  claim before Buckets.drop_before(held, at) { is_where_to_cut(at, held, old @settings) }
   claim terminates
   claim never panics except [buckets.stream_is_too_long]
   claim before buckets.stream_is_too_long() { (old self).stream().size == Int.max_value() }
@@ -144,54 +113,17 @@ pub fn Window.add(edit self, value: Int) -> ignorable List<Cut> fails OutOfBound
   @add_with_spreads(value).map(detailed => detailed.cut)
 }
 
-// Does just what `add` does, and returns each cut with the spreads of its two sides.
+// Does just what `add` does, and returns each cut with the spreads of its two sides. Its claims are
+// `add`'s, but for the one about its result.
 pub fn Window.add_with_spreads(edit self, value: Int) -> ignorable List<DetailedCut>
     fails OutOfBounds {
   claim succeeds == (@settings.low <= value <= @settings.high)
-  claim if fails { identical(self, old self) }
-  claim identical(@settings, old @settings)
-  claim if succeeds { @stream() == (old self).stream() + [value] and @count() >= 1 }
-
+  claim if succeeds { @has_added(value, old self) }
   claim if succeeds {
-    every detailed in result { has_true_spreads(detailed, @stream()) }
+    are_sound_with_spreads(result, @settings, (old self).start(), @buckets)
   }
 
-  // Both sides of each cut are within the bounds, and so are their lowests and highests.
-  claim if succeeds {
-    every detailed in result {
-      sums_and_means_are_within(detailed.cut, @settings.low, @settings.high)
-        and extremes_are_within(detailed, @settings.low, @settings.high)
-    }
-  }
-
-  // The cuts account for all that was dropped, and each was called for.
-  claim if succeeds { lead_from_to(records(result), (old self).start(), @start()) }
-  claim if succeeds {
-    every cut in records(result) { is_justified(cut, @settings, @stream()) }
-  }
-
-  // By README.md's formula, each cut's gap was too large, and no gap that's left is.
-  claim if succeeds {
-    every cut in records(result) { exceeds_threshold(cut, @settings, @stream()) }
-  }
-
-  claim every boundary in 1..@buckets.size() { is_within_threshold(@test(), @buckets, boundary) }
-
-  // Each cut falls at the boundary that fails by the most.
-  claim before Buckets.drop_before(held, boundary) {
-    fails_by_most((old @settings).test_of(held.values()), held, boundary)
-  }
-
-  // The formula's claims leave out equal bounds, where every value is the same.
-  claim if succeeds and @settings.low == @settings.high { result.is_empty() }
-
-  // They also leave out the spread test on values that are all the same.
-  claim if succeeds
-      and @settings.kind == :spread
-      and spreads.are_all_equal(@stream()[(old self).start()..]) {
-    result.is_empty()
-  }
-
+  claim before Buckets.drop_before(held, at) { is_where_to_cut(at, held, old @settings) }
   claim terminates
   claim never panics except [buckets.stream_is_too_long]
   claim before buckets.stream_is_too_long() { (old self).stream().size == Int.max_value() }
@@ -212,7 +144,6 @@ pub fn Window.set_bounds(edit self, low: Int, high: Int) -> ignorable List<Detai
   claim succeeds == (low <= high and (old @buckets).values_are_within(low, high))
   claim if low > high { fails :low_above_high }
   claim if fails BadBounds.values_outside(held) { held.describes(@stream()[@start()..]) }
-  claim if fails { identical(self, old self) }
   claim if succeeds {
     identical(@settings, Settings { ..old @settings, low, high })
   }
@@ -223,30 +154,13 @@ pub fn Window.set_bounds(edit self, low: Int, high: Int) -> ignorable List<Detai
   claim @stream() == (old self).stream()
   claim if succeeds and result.is_empty() { identical(@buckets, old @buckets) }
 
-  // Under the new bounds, all that `add_with_spreads` says of its cuts holds of these.
+  // Its cuts are judged under the new bounds.
   claim if succeeds {
-    every detailed in result { has_true_spreads(detailed, @stream()) }
+    are_sound_with_spreads(result, @settings, (old self).start(), @buckets)
   }
 
-  claim if succeeds {
-    every detailed in result {
-      sums_and_means_are_within(detailed.cut, @settings.low, @settings.high)
-        and extremes_are_within(detailed, @settings.low, @settings.high)
-    }
-  }
-
-  claim if succeeds { lead_from_to(records(result), (old self).start(), @start()) }
-  claim if succeeds {
-    every cut in records(result) { is_justified(cut, @settings, @stream()) }
-  }
-
-  claim if succeeds {
-    every cut in records(result) { exceeds_threshold(cut, @settings, @stream()) }
-  }
-
-  claim every boundary in 1..@buckets.size() { is_within_threshold(@test(), @buckets, boundary) }
-  claim before Buckets.drop_before(held, boundary) {
-    fails_by_most(Settings { ..old @settings, low, high }.test_of(held.values()), held, boundary)
+  claim before Buckets.drop_before(held, at) {
+    is_where_to_cut(at, held, Settings { ..old @settings, low, high })
   }
 
   // No history is lost to a change that gives the test nothing new to judge by.
@@ -254,7 +168,6 @@ pub fn Window.set_bounds(edit self, low: Int, high: Int) -> ignorable List<Detai
     result.is_empty()
   }
 
-  claim if succeeds and low == high { result.is_empty() }
   claim terminates
   claim never panics
 
@@ -359,3 +272,9 @@ pub fn Window.bucket_count(self) -> Int {
 pub spec fn Window.stream(self) -> [Int] { @buckets.stream }
 
 spec fn Window.test(self) -> ChosenTest { @settings.test_of(@buckets.values()) }
+
+spec fn Window.has_added(self, value: Int, earlier: Window) -> Bool {
+  identical(@settings, earlier.settings)
+    and @stream() == earlier.stream() + [value]
+    and @count() >= 1
+}

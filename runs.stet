@@ -76,7 +76,7 @@ pub spec fn Run.describes(self, stream: [Int]) -> Bool {
   @end() <= stream.size and @sum == stream[@start..@end()].sum()
 }
 
-pub spec fn Run.sum_and_mean_are_within(self, low: Int, high: Int) -> Bool {
+internal spec fn Run.sum_and_mean_are_within(self, low: Int, high: Int) -> Bool {
   low * @count <= @sum <= high * @count and F64(low) <= @mean() <= F64(high)
 }
 

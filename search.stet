@@ -45,7 +45,7 @@ pub fn worst_boundary(test: ChosenTest, buckets: Buckets) -> Int? {
   worst
 }
 
-spec fn passes(test: ChosenTest, buckets: Buckets, boundary: Int) -> Bool {
+pub spec fn passes(test: ChosenTest, buckets: Buckets, boundary: Int) -> Bool {
   0 < boundary < buckets.size()
     and not test.rejects(buckets.sides(boundary).0, buckets.sides(boundary).1)
 }

@@ -54,7 +54,7 @@ pub spec fn Spread.describes(self, values: [Int]) -> Bool {
     and identical(@deviation, deviation_of(values))
 }
 
-pub spec fn Spread.extremes_are_within(self, low: Int, high: Int) -> Bool {
+internal spec fn Spread.extremes_are_within(self, low: Int, high: Int) -> Bool {
   low <= @lowest <= @highest <= high
 }
 
