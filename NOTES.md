@@ -24,4 +24,5 @@ has at the time.
 
 ## Other rules
 - If a low bound is above the high one, that's the failure that's given, whatever else is wrong.
-- A value outside the new bounds blocks a change even if the change's own cuts would have dropped it.
+- A value outside the new bounds blocks a change of bounds, even if that change's own cuts would
+  have dropped it.
