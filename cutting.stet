@@ -36,8 +36,14 @@ pub fn cut_until_all_pass(settings: Settings, edit buckets: Buckets) -> List<Det
   }
 }
 
-// The record of a cut at a boundary that has failed the test.
-fn record_of(settings: Settings, test: ChosenTest, buckets: Buckets, boundary: Int) -> DetailedCut {
+// The record of a cut at a boundary that has failed the test. It's a function so that one cut is
+// proved apart from the loop, and it's inline so that this costs nothing at run time.
+inline fn record_of(
+  settings: Settings,
+  test: ChosenTest,
+  buckets: Buckets,
+  boundary: Int,
+) -> DetailedCut {
   proved require buckets.values_are_within(settings.low, settings.high)
   proved require identical(test, settings.test_of(buckets.values()))
   proved require 0 < boundary < buckets.size(), not passes(test, buckets, boundary)
